@@ -1,0 +1,17 @@
+# Notes
+
+## Open questions about the spec
+SPEC.md is a short brief, so these were decided here. The owner may want another answer.
+- **How are features marked?** By painting a mask of the mosaic's size. Marked pixels that touch, even at a corner, are one feature. To keep two separate patches together, such as the halves of an offset layer, join them with a line.
+- **What does a seam cost?** A pixel's score is the difference between the two pictures' brightness there. A seam costs the two scores on either side of each pixel edge that it runs along. The old and the new seam are measured alike, or their costs couldn't be compared.
+- **When is an old seam legal?** When it splits no feature. The old module knows nothing of features, so it isn't asked to go round them.
+- **What if the pictures aren't level?** The mosaic has only the rows that all of them share, since filling a ragged edge would invent pixels.
+- **How are pictures laid out?** In one strip along the wall, from left to right, as a top-to-bottom seam implies. A second tier of pictures needs a run of its own.
+
+## Rules that must always hold
+1. Every pixel of the mosaic is copied unchanged from one picture, from the same place on the wall.
+2. The map names the picture that each pixel really came from.
+3. A marked feature comes entirely from one picture, or the join is refused.
+4. A join is refused for a feature only if no seam could keep the features whole.
+5. The new seam never costs more than a legal old seam.
+6. A run never damages my photographs, and never leaves a mosaic beside another run's map.
