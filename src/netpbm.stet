@@ -1,0 +1,125 @@
+// Reads and writes PGM and PPM files, which store every pixel exactly.
+import ./grid { Grid }
+import ./picture { Format, Kind, MaxSample, Picture, Pixel }
+
+pub table Problem | message: LogLine {
+  unknown_format  | "it isn't a PGM or PPM picture"
+  bad_header      | "its header needs a width and a height above 0, and a maximum from 1 to 65535"
+  cut_short       | "it ends before its last pixel"
+  bad_sample      | "it has a sample that isn't a number from 0 to its maximum"
+  extra_data      | "it has more data after its last pixel"
+}
+
+const digits = ascii_set("0123456789")
+const line_ends = ascii_set("\r\n")
+
+// The part of a file that hasn't been read yet.
+type Reader { rest: [u8] }
+
+fn Reader.skip_comment(edit self) {
+  if @rest.starts_with("#") { @rest = @rest[(@rest.find_in(line_ends) else @rest.size)..] }
+}
+
+fn Reader.skip_blanks(edit self) {
+  loop {
+    @rest = @rest.trim_start()
+    if not @rest.starts_with("#") { return }
+    @skip_comment()
+  }
+}
+
+fn Reader.number(edit self) -> Int? {
+  @skip_blanks()
+  end = @rest.skip(0, digits)
+  number = try @rest[..end].parse_digits(10)
+  @rest = @rest[end..]
+  number
+}
+
+// Reads samples that are written in decimal, as in the formats P2 and P3.
+fn Reader.plain_samples(edit self, count: Int) -> List<u16> {
+  var samples = List<u16>()
+  for _ in 0..count {
+    number = @number()
+      else fail if @rest.is_empty() { Problem.cut_short } else { Problem.bad_sample }
+    samples.push(u16.of(number) else fail Problem.bad_sample)
+  }
+
+  samples
+}
+
+// Reads samples that are written as bytes, as in the formats P5 and P6.
+fn Reader.raw_samples(edit self, count: Int, format: Format) -> List<u16> {
+  // Just one blank ends the header, since the first sample may look like another.
+  @skip_comment()
+  if @rest.first() is some(byte) and not byte.is_space() { fail Problem.bad_header }
+  end = 1 + if is_wide(format) { 2 * count } else { count }
+  bytes = @rest.slice(1, end) else fail Problem.cut_short
+  @rest = @rest[end..]
+  if not is_wide(format) { return bytes.map(byte => u16(byte)) }
+  List.filled_by(count, i => u16(bytes[2 * i]) * 256 + bytes[2 * i + 1])
+}
+
+// Whether each sample takes two bytes.
+fn is_wide(format: Format) -> Bool { format.max_sample > 255 }
+
+pub fn decode(file: [u8]) -> Picture {
+  ['P', version, ..] = file else fail Problem.unknown_format
+  kind: Kind = match version {
+    '2' | '5' => :gray
+    '3' | '6' => :color
+    else => fail Problem.unknown_format
+  }
+
+  var reader = Reader { rest: file[2..] }
+  width = reader.number() else fail Problem.bad_header
+  height = reader.number() else fail Problem.bad_header
+  maximum = reader.number() else fail Problem.bad_header
+  if width < 1 or height < 1 or not 1 <= maximum <= 65_535 { fail Problem.bad_header }
+  format = Format { kind, max_sample: u16(maximum) }
+
+  // Each pixel takes at least a byte. So a false header can't overflow the count or use up memory.
+  if width > file.size / height { fail Problem.cut_short }
+  count = width * height * kind.samples_per_pixel
+  samples = if version is '2' | '3' {
+    reader.plain_samples(count)
+  } else {
+    reader.raw_samples(count, format)
+  }
+
+  if samples.any(sample => sample > maximum) { fail Problem.bad_sample }
+  reader.skip_blanks()
+  if not reader.rest.is_empty() { fail Problem.extra_data }
+
+  pixels = Grid.filled_by(width, height, (x, y) => {
+    at = (y * width + x) * kind.samples_per_pixel
+    match kind {
+      :gray => Pixel.gray(samples[at])
+      :color => Pixel { red: samples[at], green: samples[at + 1], blue: samples[at + 2] }
+    }
+  })
+
+  Picture { format, pixels }
+}
+
+// Writes the format P5 or P6.
+pub fn encode(picture: Picture) -> List<u8> {
+  Picture { format, pixels } = picture
+  version = match format.kind {
+    :gray => "P5"
+    :color => "P6"
+  }
+
+  var file = concat(["{version}\n{pixels.width} {pixels.height}\n{format.max_sample}\n"])
+  for y in 0..pixels.height {
+    for x in 0..pixels.width {
+      pixel = pixels.at(x, y)
+      samples = [pixel.red, pixel.green, pixel.blue]
+      for sample in samples[..format.kind.samples_per_pixel] {
+        if is_wide(format) { file.put_be16(sample) } else { file.push(u8(sample)) }
+      }
+    }
+  }
+
+  file
+}

@@ -1,0 +1,43 @@
+test "a plain file is written back raw, with the same samples" {
+  expect encode(decode("P2 # a comment\n3 1\r\n255\n0 128\t255\n"))
+    == concat(["P5\n3 1\n255\n", [0, 128, 255]])
+  expect encode(decode("P3\n1 2\n256\n1 2 3\n256 0 255"))
+    == concat(["P6\n1 2\n256\n", [0, 1, 0, 2, 0, 3, 1, 0, 0, 0, 0, 255]])
+}
+
+test "pixels are in rows, as red, green and blue" {
+  pixels = decode("P6 2 2 255\nabcdefghijkl").pixels
+  expect pixels.at(0, 1) == Pixel { red: 'g', green: 'h', blue: 'i' }
+}
+
+test "a raw sample may look like a blank or a comment" {
+  expect decode("P5 3 1 255#comment\n\n# ").pixels.flat().map(pixel => pixel.red) == [10, 35, 32]
+}
+
+test "a raw file is written back byte for byte" (bytes: [u8; 36]) {
+  (version, channels) = each((5, 1), (6, 3))
+  (maximum, size) = each((255, 1), (65_535, 2))
+  file = concat(["P{version}\n3 2\n{maximum}\n", bytes[..6 * channels * size]])
+  expect encode(decode(file)) == file
+}
+
+test "a damaged file is refused" {
+  expect decode(each("", "P", "P1 1 1 0", "GIF89a")) fails :unknown_format
+  expect decode(
+    each("P5", "P2 0 1 9", "P2 1 -1 9 1", "P2 1 1 0 0", "P2 1 1 65536 0", "P5 1 1 255ab")
+  ) fails :bad_header
+}
+
+test "a file with too few pixels is refused, however many it promises" {
+  expect decode(
+    each("P2 2 1 9 1", "P5 1 1 255", "P5 2 1 255\na", "P5 1 1 256\na", "P6 1 1 255\nab")
+  ) fails :cut_short
+  expect decode("P6 9000000000000000000 9000000000000000000 255\nabc") fails :cut_short
+}
+
+test "a sample that's out of range is refused, and so is a second picture" {
+  expect decode(
+    each("P2 1 1 9 10", "P2 1 1 9 x", "P2 1 1 65535 65536", "P5 1 1 9\na")
+  ) fails :bad_sample
+  expect decode("P2 1 1 9 1\nP2 1 1 9 1") fails :extra_data
+}
