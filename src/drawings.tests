@@ -1,0 +1,22 @@
+// Lets a test draw an overlap or a seam as text, with a word for each row.
+import ./grid { Grid }
+import ./overlap { Cell, Overlap, Seam, Side }
+
+// A digit is a score, and # is a marked cell that scores 0.
+pub fn drawn_overlap(drawing: Str) -> Overlap {
+  rows = drawing.words().list()
+  Grid.filled_by(rows[0].size, rows.size, (x, y) => match rows[y][x] {
+    '#' => Cell { score: 0, is_marked: true }
+    else => Cell { score: u16(rows[y][x] - '0'), is_marked: false }
+  })
+}
+
+// L is a cell from the left picture, and a dot is one from the right.
+pub fn drawn_seam(drawing: Str) -> Seam {
+  rows = drawing.words().list()
+  Grid.filled_by(rows[0].size, rows.size, (x, y) => if rows[y][x] == 'L' {
+    Side.left
+  } else {
+    Side.right
+  })
+}

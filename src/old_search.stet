@@ -1,0 +1,31 @@
+// Puts the old C module's scores and seams in terms of an Overlap.
+import ./grid { Grid }
+import ./legacy { Legacy }
+import ./overlap { Cell, Overlap, Seam, Side, cost }
+
+// Scores two aligned brightness grids. `marks` has a column more on each side, for the margins.
+// A margin has no mismatch of its own, so it repeats the score beside it, as the old module does.
+pub fn score(left: Grid<u16>, right: Grid<u16>, marks: Grid<Bool>) -> Overlap {
+  require left.width > 0, left.height > 0, right.width == left.width, right.height == left.height
+  require marks.width == left.width + 2, marks.height == left.height
+
+  scores = Legacy.score(left.flat(), right.flat())
+  Grid.filled_by(marks.width, marks.height, (x, y) => Cell {
+    score: scores[y * left.width + (x - 1).clamp(0, left.width - 1)],
+    is_marked: marks.at(x, y),
+  })
+}
+
+// Returns the old module's seam, which takes no notice of features.
+pub fn downward_seam(overlap: Overlap) -> Seam {
+  require overlap.width > 2
+
+  scores = Grid.filled_by(overlap.width - 2, overlap.height, (x, y) => overlap.at(x + 1, y).score)
+  traced = Legacy.trace_seam(scores.flat(), scores.width, scores.height)
+  seam = Grid.filled_by(overlap.width, overlap.height, (x, y) => {
+    if x <= traced.splits[y] { Side.left } else { Side.right }
+  })
+
+  if cost(overlap, seam) != traced.cost { panic("the old module measures its seam differently") }
+  seam
+}

@@ -1,0 +1,56 @@
+// Where two pictures overlap: which seams are legal there, and what each costs.
+import ./grid { Grid }
+
+// `score` is the mismatch between the pictures. A marked pixel is part of a protected feature.
+pub data Cell { score: u16, is_marked: Bool }
+
+// The first and last columns are margins, just outside the overlap. Only the left picture reaches
+// the first, and only the right picture the last. They show which features run out of the overlap.
+pub type Overlap = Grid<Cell> where it.width >= 2 and it.height >= 1
+
+pub type Side = left | right
+
+// A seam of any shape, given as the picture that each cell comes from.
+pub type Seam = Grid<Side>
+
+pub fn is_legal(overlap: Overlap, seam: Seam) -> Bool {
+  if seam.width != overlap.width or seam.height != overlap.height { return false }
+  for y in 0..seam.height {
+    if seam.at(0, y) != :left or seam.at(seam.width - 1, y) != :right { return false }
+    for x in 0..seam.width {
+      if splits(overlap, seam, x, y, x + 1, y)
+          or splits(overlap, seam, x, y, x - 1, y + 1)
+          or splits(overlap, seam, x, y, x, y + 1)
+          or splits(overlap, seam, x, y, x + 1, y + 1) {
+        return false
+      }
+    }
+  }
+
+  true
+}
+
+// Whether two cells are both marked, and yet come from different pictures.
+fn splits(overlap: Overlap, seam: Seam, x: Int, y: Int, other_x: Int, other_y: Int) -> Bool {
+  overlap.at(x, y).is_marked
+    and overlap.has(other_x, other_y)
+    and overlap.at(other_x, other_y).is_marked
+    and seam.at(x, y) != seam.at(other_x, other_y)
+}
+
+// Adds up the scores on both sides of each pixel edge that the seam runs along.
+pub fn cost(overlap: Overlap, seam: Seam) -> Int {
+  require seam.width == overlap.width, seam.height == overlap.height
+
+  var total = 0
+  for y in 0..seam.height {
+    for x in 0..seam.width {
+      side = seam.at(x, y)
+      score = Int(overlap.at(x, y).score)
+      if x > 0 and seam.at(x - 1, y) != side { total += score + overlap.at(x - 1, y).score }
+      if y > 0 and seam.at(x, y - 1) != side { total += score + overlap.at(x, y - 1).score }
+    }
+  }
+
+  total
+}
