@@ -1,0 +1,81 @@
+// A row of overlapping pictures along the wall, and the rectangle of it that the mosaic shows.
+import ./picture { Format, Picture, Pixel }
+
+// The map of sources is a PGM file, whose samples go no higher than this.
+pub const max_pictures = 65_535
+
+// A picture, and where its top left pixel is on the wall.
+pub data Placed { picture: Picture, x: i32, y: i32 }
+
+pub fn Placed.right(self) -> Int { Int(@x) + @picture.pixels.width }
+pub fn Placed.bottom(self) -> Int { Int(@y) + @picture.pixels.height }
+
+// A number here is that of the later of two pictures, counted from 1.
+pub type Problem =
+  | too_few
+  | too_many
+  | different_format(Int)
+  | out_of_order(Int)
+  | no_overlap(Int)
+  | no_shared_rows
+
+Problem is Shown {
+  fn text(self) -> LogLine {
+    match self {
+      :too_few => "it takes at least two pictures to make a join"
+      :too_many => "the map can't tell more than {max_pictures} pictures apart"
+      :different_format(n) =>
+        "pictures {n - 1} and {n} must both be gray or both color, with one maximum"
+      :out_of_order(n) =>
+        "picture {n} must start and end to the right of where picture {n - 1} does"
+      :no_overlap(n) => "pictures {n - 1} and {n} don't overlap"
+      :no_shared_rows => "no row of the wall is in every picture"
+    }
+  }
+}
+
+// The mosaic's top left pixel is at (left, top) on the wall. The methods below count from there.
+pub type Strip {
+  pub readonly pictures: List<Placed>,
+  pub readonly format: Format,
+  pub readonly left: Int,
+  pub readonly top: Int,
+  pub readonly width: Size,
+  pub readonly height: Size,
+}
+
+pub fn Strip.new(take pictures: List<Placed>) -> Strip {
+  if pictures.size < 2 { fail Problem.too_few }
+  if pictures.size > max_pictures { fail Problem.too_many }
+  format = pictures[0].picture.format
+  var top = Int(pictures[0].y), bottom = pictures[0].bottom()
+  for index in 1..pictures.size {
+    before = pictures[index - 1]
+    placed = pictures[index]
+    if placed.picture.format != format { fail Problem.different_format(index + 1) }
+    if placed.x <= before.x or placed.right() <= before.right() {
+      fail Problem.out_of_order(index + 1)
+    }
+
+    if placed.x >= before.right() { fail Problem.no_overlap(index + 1) }
+    top = max(top, placed.y)
+    bottom = min(bottom, placed.bottom())
+  }
+
+  if bottom <= top { fail Problem.no_shared_rows }
+  left = Int(pictures[0].x)
+  width = pictures[pictures.size - 1].right() - left
+  Strip { pictures, format, left, top, width, height: bottom - top }
+}
+
+// The first column that a picture covers.
+pub fn Strip.start(self, index: Int) -> Int { @pictures[index].x - @left }
+
+// The column after the last that a picture covers.
+pub fn Strip.end(self, index: Int) -> Int { @pictures[index].right() - @left }
+
+// What a picture shows at a place in the mosaic.
+pub fn Strip.pixel(self, index: Int, x: Int, y: Int) -> Pixel {
+  placed = @pictures[index]
+  placed.picture.pixels.at(@left + x - placed.x, @top + y - placed.y)
+}

@@ -1,0 +1,28 @@
+import ./grid { Grid }
+
+// A picture whose pixels show their own column and row.
+fn placed_at(x: i32, y: i32, width: Size, height: Size, max_sample: u16 = 255) -> Placed {
+  pixels = Grid.filled_by(width, height, (column, row) => Pixel.gray(u16(10 * row + column)))
+  Placed { picture: Picture { format: Format { kind: :gray, max_sample }, pixels }, x, y }
+}
+
+test "the mosaic has every column, and the rows that all of the pictures share" {
+  strip = Strip.new([placed_at(-5, 0, 4, 5), placed_at(-2, 2, 4, 5), placed_at(0, -1, 3, 5)])
+  expect (strip.left, strip.top, strip.width, strip.height) == (-5, 2, 8, 2)
+  expect (strip.start(1), strip.end(1)) == (3, 7)
+  expect strip.pixel(0, 3, 0) == Pixel.gray(23)
+  expect strip.pixel(1, 3, 0) == Pixel.gray(0)
+  expect strip.pixel(2, 7, 1) == Pixel.gray(42)
+}
+
+test "pictures that don't make a strip are refused" {
+  first = placed_at(0, 0, 4, 2)
+  expect Strip.new([]) fails :too_few
+  expect Strip.new([first]) fails :too_few
+  expect Strip.new(List.filled(65_536, first)) fails :too_many
+  expect Strip.new([first, placed_at(2, 0, 4, 2, max_sample: 254)]) fails :different_format(2)
+  expect Strip.new([first, placed_at(0, 0, 5, 2)]) fails :out_of_order(2)
+  expect Strip.new([first, placed_at(1, 0, 3, 2)]) fails :out_of_order(2)
+  expect Strip.new([first, placed_at(3, 0, 2, 2), placed_at(5, 0, 2, 2)]) fails :no_overlap(3)
+  expect Strip.new([first, placed_at(2, 2, 4, 2)]) fails :no_shared_rows
+}
