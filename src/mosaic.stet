@@ -1,0 +1,71 @@
+// Joins a strip's pictures from left to right, each to the mosaic so far.
+import ./cut { minimum_cut }
+import ./grid { Grid, Point }
+import ./old_search
+import ./overlap { Overlap, Seam, cost, is_legal }
+import ./picture { Picture }
+import ./strip { Strip }
+
+// The index of the picture that each pixel comes from.
+pub type Sources = Grid<u16>
+
+pub data Join { old_cost: Int, is_old_legal: Bool, new_cost: Int }
+
+pub data Mosaic { picture: Picture, sources: Sources, joins: List<Join> }
+
+// No picture holds all of the feature at this pixel, so the one at `index` can't be joined on.
+pub data Refusal { index: Int, at: Point }
+
+// `marks` is true at each pixel of the mosaic that's part of a protected feature.
+pub fn assemble(strip: Strip, marks: Grid<Bool>) -> Mosaic {
+  require marks.width == strip.width, marks.height == strip.height
+
+  var sources = Grid.filled_by(strip.width, strip.height, (_, _) => u16(0))
+  var joins = List<Join>()
+  for index in 1..strip.pictures.size { joins.push(join(strip, marks, index, edit sources)) }
+
+  pixels = Grid.filled_by(strip.width, strip.height, (x, y) => strip.pixel(sources.at(x, y), x, y))
+  Mosaic { picture: Picture { format: strip.format, pixels }, sources, joins }
+}
+
+// Adds the picture at `index` to a mosaic of those before it.
+fn join(strip: Strip, marks: Grid<Bool>, index: Int, edit sources: Sources) -> Join {
+  overlap = overlap_with(strip, marks, index, sources)
+  margin = strip.start(index) - 1
+  seam = minimum_cut(overlap) catch blocked {
+    fail Refusal { index, at: Point { x: margin + blocked.at.x, y: blocked.at.y } }
+  }
+
+  paint(edit sources, seam, margin, strip.end(index), u16(index))
+  compare(overlap, old_search.downward_seam(overlap), seam)
+}
+
+// Scores the picture at `index` against the mosaic so far, in the columns that both cover.
+fn overlap_with(strip: Strip, marks: Grid<Bool>, index: Int, sources: Sources) -> Overlap {
+  start = strip.start(index)
+  width = strip.end(index - 1) - start
+  old_search.score(
+    Grid.filled_by(width, strip.height, (x, y) => {
+      strip.pixel(sources.at(start + x, y), start + x, y).brightness()
+    }),
+    Grid.filled_by(width, strip.height, (x, y) => strip.pixel(index, start + x, y).brightness()),
+    Grid.filled_by(width + 2, strip.height, (x, y) => marks.at(start - 1 + x, y)),
+  )
+}
+
+// Gives `source` all that's on the right of a seam, which begins at column `margin`, up to `end`.
+fn paint(edit sources: Sources, seam: Seam, margin: Int, end: Int, source: u16) {
+  for y in 0..sources.height {
+    for x in margin..end {
+      if x - margin >= seam.width or seam.at(x - margin, y) == :right { sources.set(x, y, source) }
+    }
+  }
+}
+
+fn compare(overlap: Overlap, old_seam: Seam, new_seam: Seam) -> Join {
+  Join {
+    old_cost: cost(overlap, old_seam),
+    is_old_legal: is_legal(overlap, old_seam),
+    new_cost: cost(overlap, new_seam),
+  }
+}
