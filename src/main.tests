@@ -1,0 +1,106 @@
+// These tests run the real main, and the real C module, on a simulated machine.
+import server/scenarios {
+  CommandResult, check_all_or_nothing, read_file, read_file_bytes, run_command, start_command,
+  write_file,
+}
+
+const both = "west --at 0,0 east --at 1,0"
+
+// In the four columns that overlap, the scores are 5, 0, 0 and 3.
+fn with_pictures(scene: fn()) {
+  files = [("west", "P2 5 1 9  1 1 1 1 1"), ("east", "P2 5 1 9  6 1 1 4 7")]
+  scenarios.run(main, autostart: false, files: files.map(x => (x.0, x.1.bytes)), scene)
+}
+
+fn expect_failure(command: Str, exit_code: u8, message: Str) {
+  expect run_command("{command} --out out")
+    == CommandResult { exit_code, stderr: "seams: {message}\n" }
+  expect read_file("out/sources.pgm") is none
+}
+
+test "it saves the mosaic, the map and both costs" with scenarios {
+  with_pictures(() => {
+    costs = "pictures 1 and 2: new seam 0, old seam 0 (legal)\n"
+    expect run_command("{both} --out out") == CommandResult { stdout: costs }
+    expect read_file_bytes("out/mosaic.pgm") == concat(["P5\n6 1\n9\n", [1, 1, 1, 1, 4, 7]])
+    expect read_file_bytes("out/sources.pgm") == concat(["P5\n6 1\n2\n", [1, 1, 1, 2, 2, 2]])
+    expect read_file("out/costs.txt") == costs
+  })
+}
+
+test "any color but black marks a feature, however dark" with scenarios {
+  with_pictures(() => {
+    write_file("marks", "P3 6 1 255  0 0 0  0 0 0  0 0 1  255 0 0  0 0 0  0 0 0")
+    expect run_command("{both} --marks marks --out out")
+      == CommandResult { stdout: "pictures 1 and 2: new seam 3, old seam 0 (splits a feature)\n" }
+    expect read_file_bytes("out/sources.pgm") == concat(["P5\n6 1\n2\n", [1, 1, 1, 1, 2, 2]])
+  })
+}
+
+test "color pictures that aren't level are cropped to the rows that they share" with scenarios {
+  with_pictures(() => {
+    write_file("west", "P6 2 2 255\nabcdefghijkl")
+    write_file("east", "P6 2 2 255\njklmnopqrstu")
+    expect run_command("west --at -7,-1 east --at -6,0 --out out").exit_code == 0
+    expect read_file("out/mosaic.ppm") == "P6\n3 1\n255\nghijklmno"
+  })
+}
+
+test "a feature that no picture holds is refused, and nothing is saved" with scenarios {
+  with_pictures(() => {
+    write_file("marks", "P2 6 1 1  1 1 1 1 1 1")
+    expect_failure(
+      "{both} --marks marks",
+      1,
+      "can't join pictures 1 and 2: no picture holds all of the feature marked at 5,0",
+    )
+  })
+}
+
+test "wrong input is explained" with scenarios {
+  with_pictures(() => {
+    write_file("photo", "JFIF")
+    expect_failure("west --at 0,0 north --at 1,0", 2, "\"north\": no such file or folder")
+    expect_failure("west --at 0,0 photo --at 1,0", 2, "\"photo\": it isn't a PGM or PPM picture")
+    expect_failure("west --at 0,0 east --at 5,0", 2, "pictures 1 and 2 don't overlap")
+    expect_failure("west --at 0,0 east", 2, "each picture needs one --at (see --help)")
+    expect_failure("{both} --marks west", 2, "the marks are 5 by 1, but the mosaic is 6 by 1")
+    expect_failure(
+      "west --at 0,0 east --at 1,3000000000",
+      2,
+      "--at must be two whole numbers of pixels, such as 380,-4 (see --help)",
+    )
+  })
+}
+
+test "neither a photograph nor an earlier result is overwritten" with scenarios {
+  with_pictures(() => {
+    expect run_command("{both} --out first").exit_code == 0
+    for name in ["west", "first"] {
+      expect run_command("west --at 0,0 east --at 2,0 --out {name}") == CommandResult {
+        exit_code: 3,
+        stderr: "seams: can't save \"{name}\": it already exists\n",
+      }
+    }
+
+    expect read_file("west") == "P2 5 1 9  1 1 1 1 1"
+    expect read_file_bytes("first/sources.pgm") == concat(["P5\n6 1\n2\n", [1, 1, 1, 2, 2, 2]])
+  })
+}
+
+test "of two runs that save to one folder at once, only one does" with scenarios {
+  with_pictures(() => {
+    narrow = start_command("{both} --out out")
+    wide = start_command("west --at 0,0 east --at 2,0 --out out")
+    exit_codes = (narrow.wait_for_exit(1m), wide.wait_for_exit(1m))
+    expect exit_codes == (0, 3) or exit_codes == (3, 0)
+    for name in ["mosaic", "sources"] {
+      saved = read_file("out/{name}.pgm") else panic("{name} is missing")
+      expect saved.starts_with(if exit_codes == (0, 3) { "P5\n6 1\n" } else { "P5\n7 1\n" })
+    }
+  })
+}
+
+test "whatever fails, all three files are saved or none is" with scenarios {
+  with_pictures(() => check_all_or_nothing("{both} --out out"))
+}

@@ -1,0 +1,28 @@
+// What's written beside the mosaic: the map of sources, and the seams' costs.
+import ./grid { Grid }
+import ./mosaic { Join, Sources }
+import ./picture { Format, MaxSample, Picture, Pixel }
+
+// Each pixel of the map is its source's number, from 1. The last picture is white, so that a viewer
+// shows the pictures in different shades.
+pub fn source_map(sources: Sources, picture_count: MaxSample) -> Picture {
+  Picture {
+    format: Format { kind: :gray, max_sample: picture_count },
+    pixels: Grid.filled_by(
+      sources.width,
+      sources.height,
+      (x, y) => Pixel.gray(sources.at(x, y) + 1),
+    ),
+  }
+}
+
+pub fn costs(joins: [Join]) -> Text {
+  var text = ""
+  for index, join in joins {
+    verdict = if join.is_old_legal { "legal" } else { "splits a feature" }
+    text.add("pictures {index + 1} and {index + 2}: ")
+    text.add("new seam {join.new_cost}, old seam {join.old_cost} ({verdict})\n")
+  }
+
+  text
+}
