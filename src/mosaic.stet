@@ -16,9 +16,36 @@ pub data Mosaic { picture: Picture, sources: Sources, joins: List<Join> }
 // No picture holds all of the feature at this pixel, so the one at `index` can't be joined on.
 pub data Refusal { index: Int, at: Point }
 
+// Whether a pixel of the mosaic is just what the map's picture shows at that place on the wall.
+pub spec fn is_copied(strip: Strip, mosaic: Mosaic, x: Int, y: Int) -> Bool {
+  index = mosaic.sources.at(x, y)
+  source = strip.pictures.get(index) else return false
+  (column, row) = (strip.left + x - source.x, strip.top + y - source.y)
+  0 <= column < source.picture.pixels.width
+    and 0 <= row < source.picture.pixels.height
+    and mosaic.picture.pixels.at(x, y) == source.picture.pixels.at(column, row)
+}
+
 // `marks` is true at each pixel of the mosaic that's part of a protected feature.
 pub fn assemble(strip: Strip, marks: Grid<Bool>) -> Mosaic {
   require marks.width == strip.width, marks.height == strip.height
+  claim if succeeds {
+    result.picture.pixels.width == strip.width and result.picture.pixels.height == strip.height
+  }
+
+  claim if succeeds {
+    result.sources.width == strip.width and result.sources.height == strip.height
+  }
+
+  claim if succeeds {
+    strip.pictures.all(placed => placed.picture.format == result.picture.format)
+  }
+
+  claim if succeeds {
+    every y in 0..strip.height {
+      every x in 0..strip.width { is_copied(strip, result, x, y) }
+    }
+  }
 
   var sources = Grid.filled_by(strip.width, strip.height, (_, _) => u16(0))
   var joins = List<Join>()

@@ -43,8 +43,19 @@ pub type Strip {
   pub readonly width: Size,
   pub readonly height: Size,
 }
+  claim @pictures.size >= 2 and @height > 0
+  claim every placed in @pictures { placed.picture.format == @format }
+  claim every placed in @pictures { placed.y <= @top and @top + @height <= placed.bottom() }
+  claim @left == @pictures[0].x and @left + @width == @pictures[@pictures.size - 1].right()
+  claim every index in 1..@pictures.size { follows(@pictures[index - 1], @pictures[index]) }
+
+spec fn follows(before: Placed, placed: Placed) -> Bool {
+  before.x < placed.x < before.right() < placed.right()
+}
 
 pub fn Strip.new(take pictures: List<Placed>) -> Strip {
+  claim if succeeds { result.pictures == old pictures }
+
   if pictures.size < 2 { fail Problem.too_few }
   if pictures.size > max_pictures { fail Problem.too_many }
   format = pictures[0].picture.format
