@@ -1,14 +1,18 @@
 // Chooses the new seam for an overlap, or says which feature leaves no room for one.
 import ./grid { Grid, Point }
-import ./overlap { Overlap, Seam }
+import ./overlap { Overlap, Seam, is_legal, legal }
 import ./search { search }
 
 // `at` is a cell of a feature that runs from one margin to the other.
 pub data Blocked { at: Point }
 
 pub fn minimum_cut(overlap: Overlap) -> Seam {
+  claim if succeeds { legal(overlap, result) }
+
   if blocking_feature(overlap) is some(at) { fail Blocked { at } }
-  search(overlap) else panic("no seam was found, though no feature blocks the way")
+  seam = search(overlap) else panic("no seam was found, though no feature blocks the way")
+  if not is_legal(overlap, seam) { panic("the search found a seam that isn't legal") }
+  seam
 }
 
 // Spreads from the left margin through marked cells, and returns where that reaches the right one.

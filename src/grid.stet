@@ -2,6 +2,11 @@
 
 pub data Point { x: Int, y: Int }
 
+// Whether two places share an edge or a corner.
+pub spec fn touch(x: Int, y: Int, other_x: Int, other_y: Int) -> Bool {
+  x - 1 <= other_x <= x + 1 and y - 1 <= other_y <= y + 1
+}
+
 pub type Grid<T: Plain> { pub readonly width: Size, pub readonly height: Size, rows: List<List<T>> }
   claim @rows.size == @height
   claim every row in @rows { row.size == @width }

@@ -1,6 +1,6 @@
 // Joins a strip's pictures from left to right, each to the mosaic so far.
 import ./cut { minimum_cut }
-import ./grid { Grid, Point }
+import ./grid { Grid, Point, touch }
 import ./old_search
 import ./overlap { Overlap, Seam, cost, is_legal }
 import ./picture { Picture }
@@ -26,6 +26,21 @@ pub spec fn is_copied(strip: Strip, mosaic: Mosaic, x: Int, y: Int) -> Bool {
     and mosaic.picture.pixels.at(x, y) == source.picture.pixels.at(column, row)
 }
 
+// Whether marked pixels that touch have the same source, in the columns before `end`.
+pub spec fn keeps_features_whole(marks: Grid<Bool>, sources: Sources, end: Int) -> Bool {
+  every y in 0..marks.height {
+    every x in 0..end {
+      every other_y in 0..marks.height {
+        every other_x in 0..end {
+          if touch(x, y, other_x, other_y) and marks.at(x, y) and marks.at(other_x, other_y) {
+            sources.at(x, y) == sources.at(other_x, other_y)
+          }
+        }
+      }
+    }
+  }
+}
+
 // `marks` is true at each pixel of the mosaic that's part of a protected feature.
 pub fn assemble(strip: Strip, marks: Grid<Bool>) -> Mosaic {
   require marks.width == strip.width, marks.height == strip.height
@@ -47,9 +62,16 @@ pub fn assemble(strip: Strip, marks: Grid<Bool>) -> Mosaic {
     }
   }
 
+  claim if succeeds { keeps_features_whole(marks, result.sources, strip.width) }
+
   var sources = Grid.filled_by(strip.width, strip.height, (_, _) => u16(0))
   var joins = List<Join>()
-  for index in 1..strip.pictures.size { joins.push(join(strip, marks, index, edit sources)) }
+  for index in 1..strip.pictures.size {
+    invariant sources.width == strip.width and sources.height == strip.height
+    invariant keeps_features_whole(marks, sources, strip.end(index - 1))
+
+    joins.push(join(strip, marks, index, edit sources))
+  }
 
   pixels = Grid.filled_by(strip.width, strip.height, (x, y) => strip.pixel(sources.at(x, y), x, y))
   Mosaic { picture: Picture { format: strip.format, pixels }, sources, joins }
@@ -57,6 +79,13 @@ pub fn assemble(strip: Strip, marks: Grid<Bool>) -> Mosaic {
 
 // Adds the picture at `index` to a mosaic of those before it.
 fn join(strip: Strip, marks: Grid<Bool>, index: Int, edit sources: Sources) -> Join {
+  require 1 <= index < strip.pictures.size
+  require marks.width == strip.width, marks.height == strip.height
+  require sources.width == strip.width, sources.height == strip.height
+  proved require keeps_features_whole(marks, sources, strip.end(index - 1))
+  claim sources.width == strip.width and sources.height == strip.height
+  claim if succeeds { keeps_features_whole(marks, sources, strip.end(index)) }
+
   overlap = overlap_with(strip, marks, index, sources)
   margin = strip.start(index) - 1
   seam = minimum_cut(overlap) catch blocked {
@@ -69,6 +98,14 @@ fn join(strip: Strip, marks: Grid<Bool>, index: Int, edit sources: Sources) -> J
 
 // Scores the picture at `index` against the mosaic so far, in the columns that both cover.
 fn overlap_with(strip: Strip, marks: Grid<Bool>, index: Int, sources: Sources) -> Overlap {
+  claim result.width == strip.end(index - 1) - strip.start(index) + 2
+  claim result.height == strip.height
+  claim every y in 0..result.height {
+    every x in 0..result.width {
+      result.at(x, y).is_marked == marks.at(strip.start(index) - 1 + x, y)
+    }
+  }
+
   start = strip.start(index)
   width = strip.end(index - 1) - start
   old_search.score(
@@ -82,11 +119,40 @@ fn overlap_with(strip: Strip, marks: Grid<Bool>, index: Int, sources: Sources) -
 
 // Gives `source` all that's on the right of a seam, which begins at column `margin`, up to `end`.
 fn paint(edit sources: Sources, seam: Seam, margin: Int, end: Int, source: u16) {
-  for y in 0..sources.height {
-    for x in margin..end {
-      if x - margin >= seam.width or seam.at(x - margin, y) == :right { sources.set(x, y, source) }
+  require 0 <= margin <= end <= sources.width, seam.height == sources.height
+  claim sources.width == old sources.width and sources.height == old sources.height
+  claim every y in 0..sources.height {
+    every x in 0..end {
+      sources.at(x, y)
+        == if is_right_of(seam, x - margin, y) { source } else { (old sources).at(x, y) }
     }
   }
+
+  for y in 0..sources.height {
+    invariant every row in 0..sources.height {
+      every column in 0..end {
+        is_painted = row < y and is_right_of(seam, column - margin, row)
+        sources.at(column, row) == if is_painted { source } else { (old sources).at(column, row) }
+      }
+    }
+
+    for x in margin..end {
+      invariant every row in 0..sources.height {
+        every column in 0..end {
+          is_painted =
+            (row < y or (row == y and column < x)) and is_right_of(seam, column - margin, row)
+          sources.at(column, row) == if is_painted { source } else { (old sources).at(column, row) }
+        }
+      }
+
+      if is_right_of(seam, x - margin, y) { sources.set(x, y, source) }
+    }
+  }
+}
+
+// The column may be beyond either margin.
+fn is_right_of(seam: Seam, x: Int, y: Int) -> Bool {
+  x >= seam.width or (x >= 0 and seam.at(x, y) == :right)
 }
 
 fn compare(overlap: Overlap, old_seam: Seam, new_seam: Seam) -> Join {
@@ -94,5 +160,19 @@ fn compare(overlap: Overlap, old_seam: Seam, new_seam: Seam) -> Join {
     old_cost: cost(overlap, old_seam),
     is_old_legal: is_legal(overlap, old_seam),
     new_cost: cost(overlap, new_seam),
+  }
+}
+
+// All of a feature has one source, however far it winds.
+pub proof fn a_feature_has_one_source(marks: Grid<Bool>, sources: Sources, chain: [Point]) {
+  require sources.width == marks.width, sources.height == marks.height
+  require keeps_features_whole(marks, sources, marks.width)
+  require every point in chain { marks.has(point.x, point.y) and marks.at(point.x, point.y) }
+  require every i in 1..chain.size {
+    touch(chain[i - 1].x, chain[i - 1].y, chain[i].x, chain[i].y)
+  }
+
+  claim every point in chain {
+    sources.at(point.x, point.y) == sources.at(chain[0].x, chain[0].y)
   }
 }

@@ -8,6 +8,10 @@ import ./overlap { Cell, Overlap, Seam, Side, cost }
 pub fn score(left: Grid<u16>, right: Grid<u16>, marks: Grid<Bool>) -> Overlap {
   require left.width > 0, left.height > 0, right.width == left.width, right.height == left.height
   require marks.width == left.width + 2, marks.height == left.height
+  claim result.width == marks.width and result.height == marks.height
+  claim every y in 0..marks.height {
+    every x in 0..marks.width { result.at(x, y).is_marked == marks.at(x, y) }
+  }
 
   scores = Legacy.score(left.flat(), right.flat())
   Grid.filled_by(marks.width, marks.height, (x, y) => Cell {

@@ -1,5 +1,5 @@
 // Where two pictures overlap: which seams are legal there, and what each costs.
-import ./grid { Grid }
+import ./grid { Grid, touch }
 
 // `score` is the mismatch between the pictures. A marked pixel is part of a protected feature.
 pub data Cell { score: u16, is_marked: Bool }
@@ -13,7 +13,31 @@ pub type Side = left | right
 // A seam of any shape, given as the picture that each cell comes from.
 pub type Seam = Grid<Side>
 
+// A legal seam gives each margin to its own picture, and parts no marked cells that touch.
+pub spec fn legal(overlap: Overlap, seam: Seam) -> Bool {
+  seam.width == overlap.width
+    and seam.height == overlap.height
+    and every y in 0..seam.height {
+      seam.at(0, y) == :left and seam.at(seam.width - 1, y) == :right
+    }
+    and every y in 0..seam.height {
+      every x in 0..seam.width {
+        every other_y in 0..seam.height {
+          every other_x in 0..seam.width {
+            if touch(x, y, other_x, other_y)
+                and overlap.at(x, y).is_marked
+                and overlap.at(other_x, other_y).is_marked {
+              seam.at(x, y) == seam.at(other_x, other_y)
+            }
+          }
+        }
+      }
+    }
+}
+
 pub fn is_legal(overlap: Overlap, seam: Seam) -> Bool {
+  claim result == legal(overlap, seam)
+
   if seam.width != overlap.width or seam.height != overlap.height { return false }
   for y in 0..seam.height {
     if seam.at(0, y) != :left or seam.at(seam.width - 1, y) != :right { return false }

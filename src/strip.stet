@@ -48,6 +48,7 @@ pub type Strip {
   claim every placed in @pictures { placed.y <= @top and @top + @height <= placed.bottom() }
   claim @left == @pictures[0].x and @left + @width == @pictures[@pictures.size - 1].right()
   claim every index in 1..@pictures.size { follows(@pictures[index - 1], @pictures[index]) }
+  claim every placed in @pictures { @left <= placed.x and placed.right() <= @left + @width }
 
 spec fn follows(before: Placed, placed: Placed) -> Bool {
   before.x < placed.x < before.right() < placed.right()
