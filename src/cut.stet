@@ -8,6 +8,9 @@ pub data Blocked { at: Point }
 
 pub fn minimum_cut(overlap: Overlap) -> Seam {
   claim if succeeds { legal(overlap, result) }
+  claim if fails {
+    every seam: Seam { not legal(overlap, seam) }
+  }
 
   if blocking_feature(overlap) is some(at) { fail Blocked { at } }
   seam = search(overlap) else panic("no seam was found, though no feature blocks the way")
@@ -15,19 +18,38 @@ pub fn minimum_cut(overlap: Overlap) -> Seam {
   seam
 }
 
+// Whether a cell is marked, and every legal seam takes it from the left picture.
+spec fn is_tied_left(overlap: Overlap, cell: Point) -> Bool {
+  overlap.has(cell.x, cell.y) and overlap.at(cell.x, cell.y).is_marked and every seam: Seam {
+    if legal(overlap, seam) { seam.at(cell.x, cell.y) == :left }
+  }
+}
+
 // Spreads from the left margin through marked cells, and returns where that reaches the right one.
 fn blocking_feature(overlap: Overlap) -> Point? {
+  claim if result is not none {
+    every seam: Seam { not legal(overlap, seam) }
+  }
+
   var is_seen = Grid.filled_by(overlap.width, overlap.height, (_, _) => false)
   var pending = List<Point>()
   for y in 0..overlap.height {
+    invariant every point in pending { is_tied_left(overlap, point) }
+
     if overlap.at(0, y).is_marked { pending.push(Point { x: 0, y }) }
   }
 
   loop {
+    invariant every point in pending { is_tied_left(overlap, point) }
+
     cell = try pending.pop()
     if cell.x == overlap.width - 1 { return cell }
     for y in cell.y - 1..cell.y + 2 {
+      invariant every point in pending { is_tied_left(overlap, point) }
+
       for x in cell.x - 1..cell.x + 2 {
+        invariant every point in pending { is_tied_left(overlap, point) }
+
         if overlap.has(x, y) and overlap.at(x, y).is_marked and not is_seen.at(x, y) {
           is_seen.set(x, y, true)
           pending.push(Point { x, y })
