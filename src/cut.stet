@@ -1,20 +1,32 @@
 // Chooses the new seam for an overlap, or says which feature leaves no room for one.
+import ./certificate { is_lower_bound }
 import ./grid { Grid, Point }
-import ./overlap { Overlap, Seam, is_legal, legal }
-import ./search { search }
+import ./overlap { Overlap, Seam, cost, exact_cost, is_legal, legal }
+import ./search { Found, search }
 
 // `at` is a cell of a feature that runs from one margin to the other.
 pub data Blocked { at: Point }
 
 pub fn minimum_cut(overlap: Overlap) -> Seam {
   claim if succeeds { legal(overlap, result) }
+  claim if succeeds {
+    every seam: Seam {
+      if legal(overlap, seam) { exact_cost(overlap, result) <= exact_cost(overlap, seam) }
+    }
+  }
+
   claim if fails {
     every seam: Seam { not legal(overlap, seam) }
   }
 
   if blocking_feature(overlap) is some(at) { fail Blocked { at } }
-  seam = search(overlap) else panic("no seam was found, though no feature blocks the way")
+  Found { seam, distances } =
+    search(overlap) else panic("no seam was found, though no feature blocks the way")
   if not is_legal(overlap, seam) { panic("the search found a seam that isn't legal") }
+  if not is_lower_bound(overlap, distances, cost(overlap, seam)) {
+    panic("the search couldn't show that its seam is the cheapest")
+  }
+
   seam
 }
 

@@ -21,7 +21,12 @@ pub fn Grid.filled_by<T: Plain>(width: Size, height: Size, value_at: fn(Int, Int
 
 pub fn Grid.has(self, x: Int, y: Int) -> Bool { 0 <= x < @width and 0 <= y < @height }
 
-pub fn Grid.at(self, x: Int, y: Int) -> T { @rows[y][x] }
+pub fn Grid.at(self, x: Int, y: Int) -> T {
+  require @has(x, y)
+  claim never panics
+
+  @rows[y][x]
+}
 
 pub fn Grid.set(edit self, x: Int, y: Int, value: T) { @rows[y][x] = value }
 

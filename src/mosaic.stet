@@ -63,6 +63,12 @@ pub fn assemble(strip: Strip, marks: Grid<Bool>) -> Mosaic {
   }
 
   claim if succeeds { keeps_features_whole(marks, result.sources, strip.width) }
+  claim if succeeds { result.joins.size == strip.pictures.size - 1 }
+  claim if succeeds {
+    every done in result.joins {
+      if done.is_old_legal { done.new_cost <= done.old_cost }
+    }
+  }
 
   var sources = Grid.filled_by(strip.width, strip.height, (_, _) => u16(0))
   var joins = List<Join>()
@@ -85,6 +91,7 @@ fn join(strip: Strip, marks: Grid<Bool>, index: Int, edit sources: Sources) -> J
   proved require keeps_features_whole(marks, sources, strip.end(index - 1))
   claim sources.width == strip.width and sources.height == strip.height
   claim if succeeds { keeps_features_whole(marks, sources, strip.end(index)) }
+  claim if succeeds and result.is_old_legal { result.new_cost <= result.old_cost }
 
   overlap = overlap_with(strip, marks, index, sources)
   margin = strip.start(index) - 1

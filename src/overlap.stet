@@ -62,13 +62,36 @@ fn splits(overlap: Overlap, seam: Seam, x: Int, y: Int, other_x: Int, other_y: I
     and seam.at(x, y) != seam.at(other_x, other_y)
 }
 
-// Adds up the scores on both sides of each pixel edge that the seam runs along.
+// A seam pays the scores on both sides of each pixel edge that it runs along.
+pub spec fn exact_cost(overlap: Overlap, seam: Seam) -> Int {
+  range_list(0, seam.height).sum(y => row_cost(overlap, seam, y, seam.width))
+}
+
+// What a seam pays for the left and top edges of a row's cells, in the columns before `end`.
+pub spec fn row_cost(overlap: Overlap, seam: Seam, y: Int, end: Int) -> Int {
+  range_list(0, end)
+    .sum(x => paid(overlap, seam, x, y, x - 1, y) + paid(overlap, seam, x, y, x, y - 1))
+}
+
+pub spec fn paid(overlap: Overlap, seam: Seam, x: Int, y: Int, other_x: Int, other_y: Int) -> Int {
+  if not (0 <= other_x <= x < min(seam.width, overlap.width)) { return 0 }
+  if not (0 <= other_y <= y < min(seam.height, overlap.height)) { return 0 }
+  if seam.at(x, y) == seam.at(other_x, other_y) { return 0 }
+  overlap.at(x, y).score + overlap.at(other_x, other_y).score
+}
+
 pub fn cost(overlap: Overlap, seam: Seam) -> Int {
   require seam.width == overlap.width, seam.height == overlap.height
+  claim result == exact_cost(overlap, seam)
 
   var total = 0
   for y in 0..seam.height {
+    invariant total == range_list(0, y).sum(row => row_cost(overlap, seam, row, seam.width))
+
+    spec above = total
     for x in 0..seam.width {
+      invariant total == above + row_cost(overlap, seam, y, x)
+
       side = seam.at(x, y)
       score = Int(overlap.at(x, y).score)
       if x > 0 and seam.at(x - 1, y) != side { total += score + overlap.at(x - 1, y).score }

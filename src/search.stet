@@ -16,8 +16,11 @@ fn comes_before(a: Route, b: Route) -> Bool {
   a.cost < b.cost or (a.cost == b.cost and a.length < b.length)
 }
 
+// `distances` has the cost of reaching each slot from the top, or the seam's own if that's less.
+pub data Found { seam: Seam, distances: Grid<Int> }
+
 // Returns none if features block every route.
-pub fn search(overlap: Overlap) -> Seam? {
+pub fn search(overlap: Overlap) -> Found? {
   var distances = Grid.filled_by(2 * overlap.width, overlap.height + 1, (_, _) => Int.max_value())
   var last_steps = Grid.filled_by(distances.width, distances.height, (_, _) => Direction.south)
   var routes = Heap.of(List<Route>(), comes_before)
@@ -30,7 +33,14 @@ pub fn search(overlap: Overlap) -> Seam? {
     route = try routes.pop(comes_before)
     if route.cost > distances.at(route.column, route.y) { continue }
     x = if route.column < overlap.width { route.column } else { route.column - overlap.width }
-    if route.y == overlap.height { return seam_to(overlap, last_steps, x) }
+    if route.y == overlap.height {
+      return Found {
+        seam: seam_to(overlap, last_steps, x),
+        distances: Grid.filled_by(distances.width, distances.height, (column, y) => {
+          min(distances.at(column, y), route.cost)
+        }),
+      }
+    }
 
     for direction in Direction.all {
       step_cost = edge_cost(overlap, x, route.y, direction) else continue

@@ -3,7 +3,7 @@ import random
 import ./drawings { drawn_overlap, drawn_seam }
 import ./overlap { Cell, cost, is_legal }
 
-fn found_seam(overlap: Overlap) -> Seam { search(overlap) else panic("no seam was found") }
+fn found_seam(overlap: Overlap) -> Seam { search(overlap)?.seam else panic("no seam was found") }
 
 test "a seam goes sideways and upward round hooked features" {
   overlap = drawn_overlap("""
@@ -48,7 +48,7 @@ fn random_overlap(seed: u32, width: Size, height: Size, percent_marked: Int) -> 
 
 // Returns the cost of the seam that the search finds, which has to be legal.
 fn found_cost(overlap: Overlap) -> Int? {
-  seam = try search(overlap)
+  seam = (try search(overlap)).seam
   expect is_legal(overlap, seam)
   cost(overlap, seam)
 }
