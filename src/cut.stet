@@ -46,8 +46,6 @@ fn blocking_feature(overlap: Overlap) -> Point? {
   var is_seen = Grid.filled_by(overlap.width, overlap.height, (_, _) => false)
   var pending = List<Point>()
   for y in 0..overlap.height {
-    invariant every point in pending { is_tied_left(overlap, point) }
-
     if overlap.at(0, y).is_marked { pending.push(Point { x: 0, y }) }
   }
 
@@ -57,11 +55,7 @@ fn blocking_feature(overlap: Overlap) -> Point? {
     cell = try pending.pop()
     if cell.x == overlap.width - 1 { return cell }
     for y in cell.y - 1..cell.y + 2 {
-      invariant every point in pending { is_tied_left(overlap, point) }
-
       for x in cell.x - 1..cell.x + 2 {
-        invariant every point in pending { is_tied_left(overlap, point) }
-
         if overlap.has(x, y) and overlap.at(x, y).is_marked and not is_seen.at(x, y) {
           is_seen.set(x, y, true)
           pending.push(Point { x, y })

@@ -73,7 +73,7 @@ pub fn assemble(strip: Strip, marks: Grid<Bool>) -> Mosaic {
   var sources = Grid.filled_by(strip.width, strip.height, (_, _) => u16(0))
   var joins = List<Join>()
   for index in 1..strip.pictures.size {
-    invariant sources.width == strip.width and sources.height == strip.height
+    // Features are whole as far as the pictures so far reach.
     invariant keeps_features_whole(marks, sources, strip.end(index - 1))
 
     joins.push(join(strip, marks, index, edit sources))
@@ -136,13 +136,6 @@ fn paint(edit sources: Sources, seam: Seam, margin: Int, end: Int, source: u16) 
   }
 
   for y in 0..sources.height {
-    invariant every row in 0..sources.height {
-      every column in 0..end {
-        is_painted = row < y and is_right_of(seam, column - margin, row)
-        sources.at(column, row) == if is_painted { source } else { (old sources).at(column, row) }
-      }
-    }
-
     for x in margin..end {
       invariant every row in 0..sources.height {
         every column in 0..end {

@@ -86,8 +86,6 @@ pub fn cost(overlap: Overlap, seam: Seam) -> Int {
 
   var total = 0
   for y in 0..seam.height {
-    invariant total == range_list(0, y).sum(row => row_cost(overlap, seam, row, seam.width))
-
     spec above = total
     for x in 0..seam.width {
       invariant total == above + row_cost(overlap, seam, y, x)

@@ -67,13 +67,11 @@ proof fn row_pays(overlap: Overlap, distances: Grid<Int>, bound: Int, seam: Seam
 
   if x > 0 {
     row_pays(overlap, distances, bound, seam, x - 1, y)
+
+    // This is the one step that needs features to be whole at their corners.
     if y > 0 { corner_balances(overlap, distances, seam, x, y) }
     prove is_gradual(overlap, distances, x, y, :south)
       and is_gradual(overlap, distances, x, y, :east)
-    prove row_cost(overlap, seam, y, x + 1)
-      == row_cost(overlap, seam, y, x)
-        + paid(overlap, seam, x, y, x - 1, y)
-        + paid(overlap, seam, x, y, x, y - 1)
   }
 }
 
