@@ -12,6 +12,8 @@ import ./picture { Picture, Pixel }
 import ./report
 import ./strip { Placed, Strip }
 
+claim never uses files except [io.read, file_trees.save_tree_with, file_trees.TreeWriter.add_file]
+
 // Joins overlapping PGM or PPM pictures of a trench wall, given from left to right.
 data Options {
   pictures: List<cli.File>,
