@@ -15,3 +15,13 @@ SPEC.md is a short brief, so these were decided here. The owner may want another
 4. A join is refused for a feature only if no seam could keep the features whole.
 5. The new seam never costs more than a legal old seam.
 6. A run never damages my photographs, and never leaves a mosaic beside another run's map.
+
+## Other rules that a user would notice
+- Pictures are joined one at a time, each to the mosaic so far. So each seam is the cheapest given the earlier ones, and where three pictures overlap, a later seam can cover part of an earlier one, whose cost is still reported whole.
+- The old seam moves at most one column between rows.
+- A seam may run along the overlap's border, where it pays the one score there twice.
+- The brightness of a color is 0.299 red, 0.587 green and 0.114 blue, rounded. Colors of equal brightness count as a match.
+- Each picture has to start and end further right than the one before, and share at least one column with it.
+- A run takes from 2 to 65,535 pictures, which is as many as a PGM map can number.
+- Plain (P2, P3) and raw (P5, P6) files are read, and raw ones are written. A file with a second picture in it is refused.
+- A refusal gives one pixel of the feature, counted from 0 at the mosaic's top left.
