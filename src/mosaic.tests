@@ -1,5 +1,6 @@
 import random
-import ./picture { Format, Pixel }
+import ./legacy { Legacy }
+import ./picture { Format, Kind, Pixel }
 import ./strip { Placed }
 
 const gray = Format { kind: :gray, max_sample: 255 }
@@ -46,19 +47,41 @@ test "a feature that crosses two overlaps comes from the picture between them" {
   expect assemble(strip, drawn_marks(".#####.")).sources.flat() == [0, 1, 1, 1, 1, 1, 2]
 }
 
+// The first seam gives the second picture only its last column. Against the second picture itself,
+// the third would score 7, 2 and 4, and both seams would cost 6.
+test "where three pictures overlap, the third is scored against the mosaic so far" {
+  strip = Strip.new([drawn_picture(0, "1111"), drawn_picture(1, "9914"), drawn_picture(2, "2385")])
+  mosaic = assemble(strip, drawn_marks("......"))
+  expect mosaic.sources.flat() == [0, 0, 2, 2, 2, 2]
+  expect mosaic.joins[1] == Join { old_cost: 2, is_old_legal: true, new_cost: 2 }
+}
+
+fn random_pixel(edit rng: random.Rng, format: Format) -> Pixel {
+  samples = List.filled_by(3, _ => u16(rng.below(Int(format.max_sample) + 1)))
+  match format.kind {
+    :gray => Pixel.gray(samples[0])
+    :color => Pixel { red: samples[0], green: samples[1], blue: samples[2] }
+  }
+}
+
 // Two to five pictures that aren't level. Three or more often cover the same pixel.
-fn random_strip(edit rng: random.Rng) -> Strip {
+fn random_strip(edit rng: random.Rng, format: Format = gray) -> Strip {
   var pictures = List<Placed>(), start = rng.below(5) - 2, end = start + 2 + rng.below(6)
   for _ in 0..2 + rng.below(4) {
-    values = List.filled_by((end - start) * 7, _ => u16(rng.below(256)))
-    pixels = Grid.filled_by(end - start, 7, (x, y) => Pixel.gray(values[7 * x + y]))
+    values = List.filled_by((end - start) * 7, _ => random_pixel(edit rng, format))
+    pixels = Grid.filled_by(end - start, 7, (x, y) => values[7 * x + y])
     y = i32(rng.below(3) - 1)
-    pictures.push(Placed { picture: Picture { format: gray, pixels }, x: i32(start), y })
+    pictures.push(Placed { picture: Picture { format, pixels }, x: i32(start), y })
     start += 1 + rng.below(end - start - 1)
     end += 1 + rng.below(4)
   }
 
   Strip.new(pictures)
+}
+
+fn random_marks(edit rng: random.Rng, strip: Strip, percent_marked: Int) -> Grid<Bool> {
+  flags = List.filled_by(strip.width * strip.height, _ => rng.below(100) < percent_marked)
+  Grid.filled_by(strip.width, strip.height, (x, y) => flags[y * strip.width + x])
 }
 
 // Lists each feature's pixels, by merging every group that a marked pixel touches.
@@ -90,9 +113,7 @@ fn fits_a_picture(strip: Strip, feature: [Point]) -> Bool {
 test "any strip is joined by the rules, unless some feature fits no picture" (seed: u32) {
   var rng = random.new(seed)
   strip = random_strip(edit rng)
-  percent_marked = each(0, 15, 35)
-  flags = List.filled_by(strip.width * strip.height, _ => rng.below(100) < percent_marked)
-  marks = Grid.filled_by(strip.width, strip.height, (x, y) => flags[y * strip.width + x])
+  marks = random_marks(edit rng, strip, each(0, 15, 35))
 
   mosaic = assemble(strip, marks) catch refusal {
     expect features(marks)
@@ -139,4 +160,73 @@ test "the reported cost is that of the seam on the map" (seed: u32) {
   }
 
   expect mosaic.joins[0].new_cost == total
+}
+
+// The mosaic of a strip's first pictures, in the rows that the whole strip shares.
+fn mosaic_so_far(strip: Strip, marks: Grid<Bool>, count: Int) -> Mosaic {
+  pictures = List.filled_by(count, index => {
+    start = strip.start(index)
+    pixels = Grid.filled_by(strip.end(index) - start, strip.height, (x, y) => {
+      strip.pixel(index, start + x, y)
+    })
+
+    Placed { picture: Picture { format: strip.format, pixels }, x: i32(start), y: 0 }
+  })
+
+  if count == 1 {
+    sources = Grid.filled_by(strip.end(0), strip.height, (_, _) => u16(0))
+    return Mosaic { picture: pictures[0].picture, sources, joins: [] }
+  }
+
+  near_marks = Grid.filled_by(strip.end(count - 1), strip.height, (x, y) => marks.at(x, y))
+  assemble(Strip.new(pictures), near_marks)
+}
+
+// Adds up the mismatch on both sides of each edge between a pixel that's taken and one that isn't.
+// `scores` begins at column `start`, and a pixel outside it has the nearest score.
+fn border_cost(is_taken: Grid<Bool>, scores: Grid<u16>, start: Int) -> Int {
+  var total = 0
+  for y in 0..is_taken.height {
+    for x in 0..is_taken.width {
+      for (next_x, next_y) in [(x + 1, y), (x, y + 1)] {
+        if is_taken.has(next_x, next_y) and is_taken.at(next_x, next_y) != is_taken.at(x, y) {
+          total += scores.at((x - start).clamp(0, scores.width - 1), y)
+          total += scores.at((next_x - start).clamp(0, scores.width - 1), next_y)
+        }
+      }
+    }
+  }
+
+  total
+}
+
+// What a join should report, worked out from the mosaics before and after it, and the C module.
+fn expected_join(strip: Strip, marks: Grid<Bool>, index: Int) -> Join {
+  before = mosaic_so_far(strip, marks, index).picture.pixels
+  after = mosaic_so_far(strip, marks, index + 1).sources
+  start = strip.start(index)
+  scores = Grid.filled_by(before.width - start, strip.height, (x, y) => {
+    (left, right) = (before.at(start + x, y), strip.pixel(index, start + x, y))
+    u16((Int(left.brightness()) - right.brightness()).abs())
+  })
+
+  splits = Legacy.trace_seam(scores.flat(), scores.width, scores.height).splits
+  old_takes = Grid.filled_by(strip.width, strip.height, (x, y) => x >= start + splits[y])
+  new_takes = Grid.filled_by(after.width, after.height, (x, y) => after.at(x, y) == index)
+  Join {
+    old_cost: border_cost(old_takes, scores, start),
+    is_old_legal: features(marks).all(feature => {
+      Set.of(feature.map(point => old_takes.at(point.x, point.y))).size == 1
+    }),
+    new_cost: border_cost(new_takes, scores, start),
+  }
+}
+
+test "every join reports its two seams, at any depth and in gray or color" (seed: u32) {
+  var rng = random.new(seed)
+  strip = random_strip(edit rng, Format { kind: each(Kind.all), max_sample: each(255, 65_535) })
+  marks = random_marks(edit rng, strip, 12)
+  mosaic = assemble(strip, marks) catch _ { return }
+  expect mosaic.joins
+    == List.filled_by(strip.pictures.size - 1, at => expected_join(strip, marks, at + 1))
 }
