@@ -37,6 +37,63 @@ test "any color but black marks a feature, however dark" with scenarios {
   })
 }
 
+test "the faintest paint in any one color marks a feature, at any depth" with scenarios {
+  (maximum, faint) = each((255, 1), (65_535, 1), (65_535, 256))
+  paint = each("{faint} 0 0", "0 {faint} 0", "0 0 {faint}")
+  with_pictures(() => {
+    write_file("marks", "P3 6 1 {maximum}  0 0 0  0 0 0  {paint}  {paint}  0 0 0  0 0 0")
+    expect run_command("{both} --marks marks --out out")
+      == CommandResult { stdout: "pictures 1 and 2: new seam 3, old seam 0 (splits a feature)\n" }
+    expect read_file_bytes("out/sources.pgm") == concat(["P5\n6 1\n2\n", [1, 1, 1, 1, 2, 2]])
+  })
+}
+
+// Picture n is two pixels wide, and shows 200 times n in both.
+test "the saved map names each of many pictures, in two bytes beyond 255" with scenarios {
+  count = each(4, 255, 256, 300)
+  with_pictures(() => {
+    var command = "", costs = ""
+    for n in 1..=count {
+      write_file("p{n}", "P2 2 1 65535  {200 * n} {200 * n}")
+      command.add("p{n} --at {n},0 ")
+      if n > 1 {
+        costs.add("pictures {n - 1} and {n}: new seam 400, old seam 400 (legal)\n")
+      }
+    }
+
+    expect run_command("{command} --out out") == CommandResult { stdout: costs }
+    expect read_file("out/costs.txt") == costs
+    map = saved_samples("out/sources.pgm", count + 1, count)
+    expect saved_samples("out/mosaic.pgm", count + 1, 65_535) == map.map(n => 200 * n)
+    for x, n in map { expect n == max(x, 1) or n == min(x + 1, count) }
+  })
+}
+
+// Reads a gray picture of one row, without the program's own reader.
+fn saved_samples(path: Str, width: Int, maximum: Int) -> List<Int> {
+  file = read_file_bytes(path) else panic("{path} is missing")
+  bytes = file.strip_prefix("P5\n{width} 1\n{maximum}\n") else panic("{path} has the wrong header")
+  size = if maximum < 256 { 1 } else { 2 }
+  expect bytes.size == size * width
+  List.filled_by(width, x => {
+    if size == 1 { Int(bytes[x]) } else { 256 * Int(bytes[2 * x]) + bytes[2 * x + 1] }
+  })
+}
+
+test "each join's line has its own costs, which can pass 16 bits" with scenarios {
+  with_pictures(() => {
+    write_file("west", "P2 3 1 65535  0 0 0")
+    write_file("middle", "P2 4 1 65535  40000 9000 9000 9000")
+    write_file("east", "P2 3 1 65535  9300 9700 5")
+    write_file("marks", "P2 7 1 1  0 0 0 1 1 0 0")
+    costs = "pictures 1 and 2: new seam 80000, old seam 80000 (legal)\n"
+      + "pictures 2 and 3: new seam 1000, old seam 600 (splits a feature)\n"
+    expect run_command("west --at 0,0 middle --at 2,0 east --at 4,0 --marks marks --out out")
+      == CommandResult { stdout: costs }
+    expect read_file("out/costs.txt") == costs
+  })
+}
+
 test "color pictures that aren't level are cropped to the rows that they share" with scenarios {
   with_pictures(() => {
     write_file("west", "P6 2 2 255\nabcdefghijkl")
@@ -57,6 +114,19 @@ test "a feature that no picture holds is refused, and nothing is saved" with sce
   })
 }
 
+// The mosaic begins at -3,11 on the wall. The feature fits neither of the last two pictures.
+test "a refusal gives its join, and a column and row of the mosaic" with scenarios {
+  with_pictures(() => {
+    write_file("photo", "P2 3 4 9  1 1 1  1 1 1  1 1 1  1 1 1")
+    write_file("marks", "P2 7 3 1  0 0 0 0 0 0 0  0 0 0 1 1 0 0  0 0 0 0 0 1 0")
+    expect_failure(
+      "photo --at -3,10 photo --at -1,11 photo --at 1,10 --marks marks",
+      1,
+      "can't join pictures 2 and 3: no picture holds all of the feature marked at 5,2",
+    )
+  })
+}
+
 test "wrong input is explained" with scenarios {
   with_pictures(() => {
     write_file("photo", "JFIF")
@@ -65,6 +135,10 @@ test "wrong input is explained" with scenarios {
     expect_failure("west --at 0,0 east --at 5,0", 2, "pictures 1 and 2 don't overlap")
     expect_failure("west --at 0,0 east", 2, "each picture needs one --at (see --help)")
     expect_failure("{both} --marks west", 2, "the marks are 5 by 1, but the mosaic is 6 by 1")
+    write_file("tall", "P2 6 2 1  0 0 0 0 0 0  1 1 1 1 1 1")
+    expect_failure("{both} --marks tall", 2, "the marks are 6 by 2, but the mosaic is 6 by 1")
+    expect_failure("{both} --marks lost", 2, "\"lost\": no such file or folder")
+    expect_failure("{both} --marks photo", 2, "\"photo\": it isn't a PGM or PPM picture")
     expect_failure(
       "west --at 0,0 east --at 1,3000000000",
       2,
