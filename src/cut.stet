@@ -1,11 +1,28 @@
 // Chooses the new seam for an overlap, or says which feature leaves no room for one.
+part proofs/cut
+
 import ./certificate { is_lower_bound }
-import ./grid { Grid, Point }
+import ./grid { Chain, Grid, Point, is_unbroken, touch }
 import ./overlap { Overlap, Seam, cost, exact_cost, is_legal, legal }
 import ./search { Found, search }
 
 // `at` is a cell of a feature that runs from one margin to the other.
 pub data Blocked { at: Point }
+
+// Whether a chain of marked cells leads from the left margin to a cell.
+pub spec fn leads_from_left(overlap: Overlap, points: [Point], cell: Point) -> Bool {
+  points.size > 0
+    and points[0].x == 0
+    and points[points.size - 1] == cell
+    and is_unbroken(points)
+    and every point in points {
+      overlap.has(point.x, point.y) and overlap.at(point.x, point.y).is_marked
+    }
+}
+
+pub spec fn is_linked_left(overlap: Overlap, cell: Point) -> Bool {
+  any chain: Chain { leads_from_left(overlap, chain.points, cell) }
+}
 
 pub fn minimum_cut(overlap: Overlap) -> Seam {
   claim if succeeds { legal(overlap, result) }
@@ -17,6 +34,10 @@ pub fn minimum_cut(overlap: Overlap) -> Seam {
 
   claim if fails {
     every seam: Seam { not legal(overlap, seam) }
+  }
+
+  claim if fails blocked {
+    blocked.at.x == overlap.width - 1 and is_linked_left(overlap, blocked.at)
   }
 
   if blocking_feature(overlap) is some(at) { fail Blocked { at } }
@@ -43,20 +64,27 @@ fn blocking_feature(overlap: Overlap) -> Point? {
     every seam: Seam { not legal(overlap, seam) }
   }
 
+  claim if result is some(at) { at.x == overlap.width - 1 and is_linked_left(overlap, at) }
+
   var is_seen = Grid.filled_by(overlap.width, overlap.height, (_, _) => false)
   var pending = List<Point>()
   for y in 0..overlap.height {
-    if overlap.at(0, y).is_marked { pending.push(Point { x: 0, y }) }
+    if overlap.at(0, y).is_marked {
+      proof chain_starts(overlap, Point { x: 0, y })
+      pending.push(Point { x: 0, y })
+    }
   }
 
   loop {
     invariant every point in pending { is_tied_left(overlap, point) }
+    invariant every point in pending { is_linked_left(overlap, point) }
 
     cell = try pending.pop()
     if cell.x == overlap.width - 1 { return cell }
     for y in cell.y - 1..cell.y + 2 {
       for x in cell.x - 1..cell.x + 2 {
         if overlap.has(x, y) and overlap.at(x, y).is_marked and not is_seen.at(x, y) {
+          proof chain_grows(overlap, cell, Point { x, y })
           is_seen.set(x, y, true)
           pending.push(Point { x, y })
         }

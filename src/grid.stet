@@ -7,6 +7,16 @@ pub spec fn touch(x: Int, y: Int, other_x: Int, other_y: Int) -> Bool {
   x - 1 <= other_x <= x + 1 and y - 1 <= other_y <= y + 1
 }
 
+// A list of places that only proofs build, and so may have any length.
+pub spec data Chain { points: List<Point> }
+
+// Whether each place touches the one before.
+pub spec fn is_unbroken(points: [Point]) -> Bool {
+  every i in 1..points.size {
+    touch(points[i - 1].x, points[i - 1].y, points[i].x, points[i].y)
+  }
+}
+
 pub type Grid<T: Plain> { pub readonly width: Size, pub readonly height: Size, rows: List<List<T>> }
   claim @rows.size == @height
   claim every row in @rows { row.size == @width }

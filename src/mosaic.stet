@@ -1,6 +1,8 @@
 // Joins a strip's pictures from left to right, each to the mosaic so far.
-import ./cut { minimum_cut }
-import ./grid { Grid, Point, touch }
+part proofs/mosaic
+
+import ./cut { is_linked_left, leads_from_left, minimum_cut }
+import ./grid { Chain, Grid, Point, is_unbroken, touch }
 import ./old_search
 import ./overlap { Overlap, Seam, cost, is_legal }
 import ./picture { Picture }
@@ -41,6 +43,36 @@ pub spec fn keeps_features_whole(marks: Grid<Bool>, sources: Sources, end: Int) 
   }
 }
 
+// Whether a picture reaches a column of the mosaic. Every picture has all of its rows.
+pub spec fn covers(strip: Strip, index: Int, x: Int) -> Bool {
+  source = strip.pictures.get(index) else return false
+  0 <= strip.left + x - source.x < source.picture.pixels.width
+}
+
+// Whether a chain of marked pixels starts to the left of the picture that's being joined on, and
+// ends at the refusal's pixel, to the right of the picture before.
+pub spec fn blocks(strip: Strip, marks: Grid<Bool>, points: [Point], refusal: Refusal) -> Bool {
+  1 <= refusal.index < strip.pictures.size
+    and points.size > 0
+    and points[points.size - 1] == refusal.at
+    and is_unbroken(points)
+    and every point in points { marks.has(point.x, point.y) and marks.at(point.x, point.y) }
+    and points[0].x < strip.start(refusal.index)
+    and refusal.at.x >= strip.end(refusal.index - 1)
+}
+
+// Whether a map takes each pixel from a picture that has it, and keeps the features whole.
+pub spec fn is_allowed(strip: Strip, marks: Grid<Bool>, sources: Sources) -> Bool {
+  marks.width == strip.width
+    and marks.height == strip.height
+    and sources.width == strip.width
+    and sources.height == strip.height
+    and every y in 0..strip.height {
+      every x in 0..strip.width { covers(strip, sources.at(x, y), x) }
+    }
+    and keeps_features_whole(marks, sources, strip.width)
+}
+
 // `marks` is true at each pixel of the mosaic that's part of a protected feature.
 pub fn assemble(strip: Strip, marks: Grid<Bool>) -> Mosaic {
   require marks.width == strip.width, marks.height == strip.height
@@ -63,6 +95,18 @@ pub fn assemble(strip: Strip, marks: Grid<Bool>) -> Mosaic {
   }
 
   claim if succeeds { keeps_features_whole(marks, result.sources, strip.width) }
+
+  // A strip is refused just when no map at all could keep its features whole.
+  claim if succeeds { is_allowed(strip, marks, result.sources) }
+  claim if fails {
+    every sources: Sources { not is_allowed(strip, marks, sources) }
+  }
+
+  // The refusal's pixel is part of a feature that runs out of both sides of that join's overlap.
+  claim if fails refusal {
+    any chain: Chain { blocks(strip, marks, chain.points, refusal) }
+  }
+
   claim if succeeds { result.joins.size == strip.pictures.size - 1 }
   claim if succeeds {
     every done in result.joins {
@@ -92,11 +136,21 @@ fn join(strip: Strip, marks: Grid<Bool>, index: Int, edit sources: Sources) -> J
   claim sources.width == strip.width and sources.height == strip.height
   claim if succeeds { keeps_features_whole(marks, sources, strip.end(index)) }
   claim if succeeds and result.is_old_legal { result.new_cost <= result.old_cost }
+  claim if fails {
+    every other: Sources { not is_allowed(strip, marks, other) }
+  }
+
+  claim if fails refusal {
+    any chain: Chain { blocks(strip, marks, chain.points, refusal) }
+  }
 
   overlap = overlap_with(strip, marks, index, sources)
   margin = strip.start(index) - 1
   seam = minimum_cut(overlap) catch blocked {
-    fail Refusal { index, at: Point { x: margin + blocked.at.x, y: blocked.at.y } }
+    refusal = Refusal { index, at: Point { x: margin + blocked.at.x, y: blocked.at.y } }
+    proof blocked_cut_blocks_strip(strip, marks, overlap, blocked.at, refusal)
+    proof no_map_is_allowed(strip, marks, refusal)
+    fail refusal
   }
 
   paint(edit sources, seam, margin, strip.end(index), u16(index))
@@ -175,4 +229,20 @@ pub proof fn a_feature_has_one_source(marks: Grid<Bool>, sources: Sources, chain
   claim every point in chain {
     sources.at(point.x, point.y) == sources.at(chain[0].x, chain[0].y)
   }
+}
+
+// No picture holds all of the feature that a refusal names. The earlier ones stop short of its end,
+// and the others begin after its start.
+pub proof fn no_picture_holds(
+  strip: Strip,
+  marks: Grid<Bool>,
+  points: [Point],
+  refusal: Refusal,
+  index: Int,
+) {
+  require blocks(strip, marks, points, refusal)
+  claim not (covers(strip, index, points[0].x) and covers(strip, index, refusal.at.x))
+
+  if 0 <= index < refusal.index { pictures_advance(strip, index, refusal.index - 1) }
+  if refusal.index <= index < strip.pictures.size { pictures_advance(strip, refusal.index, index) }
 }
