@@ -42,8 +42,21 @@ pub fn Grid.set(edit self, x: Int, y: Int, value: T) { @rows[y][x] = value }
 
 // Returns the values row by row, from the top.
 pub fn Grid.flat(self) -> List<T> {
+  claim result.size == @width * @height
+  claim every y in 0..@height {
+    every x in 0..@width { identical(result[y * @width + x], @at(x, y)) }
+  }
+
   var values = List<T>()
-  for row in @rows { values.extend(row) }
+  for done, row in @rows {
+    invariant values.size == @width * done
+    invariant every y in 0..done {
+      every x in 0..@width { identical(values[y * @width + x], @at(x, y)) }
+    }
+
+    values.extend(row)
+  }
+
   values
 }
 

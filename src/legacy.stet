@@ -9,6 +9,9 @@ pub port Legacy {
   score(left: [u16], right: [u16]) readonly -> List<u16>
     require left.size == right.size
     guarded claim result.size == left.size
+    guarded claim every i in 0..left.size {
+      result[i] == max(left[i], right[i]) - min(left[i], right[i])
+    }
 
   // Returns the cheapest seam that runs downward, moving at most one column between rows.
   trace_seam(scores: [u16], width: Size, height: Size) readonly -> Trace

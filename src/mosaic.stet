@@ -5,7 +5,7 @@ import ./cut { is_linked_left, leads_from_left, minimum_cut }
 import ./grid { Chain, Grid, Point, is_unbroken, touch }
 import ./old_search
 import ./overlap { Overlap, Seam, cost, is_legal }
-import ./picture { Picture }
+import ./picture { Picture, Pixel }
 import ./strip { Strip }
 
 // The index of the picture that each pixel comes from.
@@ -71,6 +71,46 @@ pub spec fn is_allowed(strip: Strip, marks: Grid<Bool>, sources: Sources) -> Boo
       every x in 0..strip.width { covers(strip, sources.at(x, y), x) }
     }
     and keeps_features_whole(marks, sources, strip.width)
+}
+
+// What a picture shows at a place in the mosaic, if it reaches there.
+pub spec fn shown(strip: Strip, index: Int, x: Int, y: Int) -> Pixel? {
+  source = try strip.pictures.get(index)
+  (column, row) = (strip.left + x - source.x, strip.top + y - source.y)
+  pixels = source.picture.pixels
+  if 0 <= column < pixels.width and 0 <= row < pixels.height {
+    pixels.at(column, row)
+  } else {
+    none
+  }
+}
+
+// Whether an overlap has the marks of its columns, and scores the picture at `index` against the
+// mosaic that `before` is the map of. A margin has the score of the column beside it.
+pub spec fn is_scored(
+  strip: Strip,
+  marks: Grid<Bool>,
+  index: Int,
+  before: Sources,
+  overlap: Overlap,
+) -> Bool {
+  if not 1 <= index < strip.pictures.size { return false }
+  (start, end) = (strip.start(index), strip.end(index - 1))
+  marks.width == strip.width
+    and marks.height == strip.height
+    and before.width == strip.width
+    and before.height == strip.height
+    and overlap.width == end - start + 2
+    and overlap.height == strip.height
+    and every y in 0..overlap.height {
+      every x in 0..overlap.width {
+        column = (start - 1 + x).clamp(start, end - 1)
+        overlap.at(x, y).is_marked == marks.at(start - 1 + x, y)
+          and shown(strip, before.at(column, y), column, y) is some(left)
+          and shown(strip, index, column, y) is some(right)
+          and overlap.at(x, y).score == (Int(left.brightness()) - right.brightness()).abs()
+      }
+    }
 }
 
 // `marks` is true at each pixel of the mosaic that's part of a protected feature.
@@ -159,6 +199,9 @@ fn join(strip: Strip, marks: Grid<Bool>, index: Int, edit sources: Sources) -> J
 
 // Scores the picture at `index` against the mosaic so far, in the columns that both cover.
 fn overlap_with(strip: Strip, marks: Grid<Bool>, index: Int, sources: Sources) -> Overlap {
+  require 1 <= index < strip.pictures.size
+  require marks.width == strip.width, marks.height == strip.height
+  require sources.width == strip.width, sources.height == strip.height
   claim result.width == strip.end(index - 1) - strip.start(index) + 2
   claim result.height == strip.height
   claim every y in 0..result.height {
@@ -166,6 +209,8 @@ fn overlap_with(strip: Strip, marks: Grid<Bool>, index: Int, sources: Sources) -
       result.at(x, y).is_marked == marks.at(strip.start(index) - 1 + x, y)
     }
   }
+
+  claim is_scored(strip, marks, index, sources, result)
 
   start = strip.start(index)
   width = strip.end(index - 1) - start

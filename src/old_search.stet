@@ -13,6 +13,13 @@ pub fn score(left: Grid<u16>, right: Grid<u16>, marks: Grid<Bool>) -> Overlap {
     every x in 0..marks.width { result.at(x, y).is_marked == marks.at(x, y) }
   }
 
+  claim every y in 0..marks.height {
+    every x in 0..marks.width {
+      column = (x - 1).clamp(0, left.width - 1)
+      result.at(x, y).score == (Int(left.at(column, y)) - right.at(column, y)).abs()
+    }
+  }
+
   scores = Legacy.score(left.flat(), right.flat())
   Grid.filled_by(marks.width, marks.height, (x, y) => Cell {
     score: scores[y * left.width + (x - 1).clamp(0, left.width - 1)],

@@ -21,6 +21,7 @@ pub fn Pixel.gray(value: u16) -> Pixel { Pixel { red: value, green: value, blue:
 // Weighs the colors as ITU-R BT.601 does, and rounds to the nearest.
 pub fn Pixel.brightness(self) -> u16 {
   claim if @red == @green == @blue { result == @red }
+  claim -500 < 1000 * result - (299 * @red + 587 * @green + 114 * @blue) <= 500
 
   u16((299 * Int(@red) + 587 * Int(@green) + 114 * Int(@blue) + 500) / 1000)
 }
