@@ -4,7 +4,7 @@ part proofs/mosaic
 import ./cut { is_linked_left, leads_from_left, minimum_cut }
 import ./grid { Chain, Grid, Point, is_unbroken, touch }
 import ./old_search
-import ./overlap { Overlap, Seam, cost, is_legal }
+import ./overlap { Overlap, Seam, cost, exact_cost, is_legal, legal }
 import ./picture { Picture, Pixel }
 import ./strip { Strip }
 
@@ -13,7 +13,21 @@ pub type Sources = Grid<u16>
 
 pub data Join { old_cost: Int, is_old_legal: Bool, new_cost: Int }
 
-pub data Mosaic { picture: Picture, sources: Sources, joins: List<Join> }
+// What went into a join, which only proofs keep. A later join may paint over part of its seam.
+pub spec data Stage {
+  before: Sources,
+  overlap: Overlap,
+  old_seam: Seam,
+  new_seam: Seam,
+  after: Sources,
+}
+
+pub data Mosaic {
+  picture: Picture,
+  sources: Sources,
+  joins: List<Join>,
+  stages: ProofOnly<List<Stage>> = proof_only([]),
+}
 
 // No picture holds all of the feature at this pixel, so the one at `index` can't be joined on.
 pub data Refusal { index: Int, at: Point }
@@ -113,6 +127,59 @@ pub spec fn is_scored(
     }
 }
 
+// Whether the picture at `index` has just the pixels on the right of a stage's new seam, as far as
+// it reaches, and the others are as they were.
+pub spec fn is_on_map(strip: Strip, index: Int, stage: Stage) -> Bool {
+  if not 1 <= index < strip.pictures.size { return false }
+  (start, end) = (strip.start(index), strip.end(index - 1))
+  stage.before.width == strip.width
+    and stage.before.height == strip.height
+    and stage.after.width == strip.width
+    and stage.after.height == strip.height
+    and stage.new_seam.width == end - start + 2
+    and stage.new_seam.height == strip.height
+    and every y in 0..strip.height {
+      every x in 0..strip.width {
+        is_taken = start <= x < strip.end(index)
+          and (x >= end or stage.new_seam.at(x - start + 1, y) == :right)
+        stage.before.at(x, y) < index
+          and stage.after.at(x, y) == if is_taken { index } else { stage.before.at(x, y) }
+      }
+    }
+}
+
+// Whether a join gives its two seams' true costs, and no legal seam is cheaper than the new one.
+pub spec fn is_reported(stage: Stage, done: Join) -> Bool {
+  done.old_cost == exact_cost(stage.overlap, stage.old_seam)
+    and done.is_old_legal == legal(stage.overlap, stage.old_seam)
+    and done.new_cost == exact_cost(stage.overlap, stage.new_seam)
+    and legal(stage.overlap, stage.new_seam)
+    and every seam: Seam {
+      if legal(stage.overlap, seam) { done.new_cost <= exact_cost(stage.overlap, seam) }
+    }
+}
+
+// Whether a stage and its reported costs are right for adding the picture at `index`.
+pub spec fn is_join(strip: Strip, marks: Grid<Bool>, index: Int, stage: Stage, done: Join) -> Bool {
+  is_scored(strip, marks, index, stage.before, stage.overlap)
+    and is_on_map(strip, index, stage)
+    and is_reported(stage, done)
+}
+
+// Whether each stage starts from the map that the one before left, and the last leaves `sources`.
+pub spec fn leads_to(stages: [Stage], sources: Sources) -> Bool {
+  every i in 0..stages.size {
+    identical(stages[i].after, if i + 1 < stages.size { stages[i + 1].before } else { sources })
+  }
+}
+
+// Whether a map names only pictures before the one at `index`.
+spec fn has_only_earlier(sources: Sources, index: Int) -> Bool {
+  every y in 0..sources.height {
+    every x in 0..sources.width { sources.at(x, y) < index }
+  }
+}
+
 // `marks` is true at each pixel of the mosaic that's part of a protected feature.
 pub fn assemble(strip: Strip, marks: Grid<Bool>) -> Mosaic {
   require marks.width == strip.width, marks.height == strip.height
@@ -154,28 +221,61 @@ pub fn assemble(strip: Strip, marks: Grid<Bool>) -> Mosaic {
     }
   }
 
+  // Those costs are the true ones, of the seam on the map and of the old module's.
+  claim if succeeds {
+    result.stages.size == result.joins.size and leads_to(result.stages, result.sources)
+  }
+
+  claim if succeeds {
+    every i, stage in result.stages { is_join(strip, marks, i + 1, stage, result.joins[i]) }
+  }
+
+  claim if succeeds {
+    every stage in result.stages { old_search.is_old_seam(stage.overlap, stage.old_seam) }
+  }
+
   var sources = Grid.filled_by(strip.width, strip.height, (_, _) => u16(0))
   var joins = List<Join>()
+  var stages: ProofOnly<List<Stage>> = proof_only([])
   for index in 1..strip.pictures.size {
     // Features are whole as far as the pictures so far reach.
     invariant keeps_features_whole(marks, sources, strip.end(index - 1))
+    invariant has_only_earlier(sources, index)
+    invariant joins.size == index - 1 and stages.size == joins.size and leads_to(stages, sources)
+    invariant every i, stage in stages { is_join(strip, marks, i + 1, stage, joins[i]) }
+    invariant every stage in stages { old_search.is_old_seam(stage.overlap, stage.old_seam) }
 
-    joins.push(join(strip, marks, index, edit sources))
+    (done, stage) = join(strip, marks, index, edit sources)
+    joins.push(done)
+    stages = proof_only(stages + [stage])
   }
 
   pixels = Grid.filled_by(strip.width, strip.height, (x, y) => strip.pixel(sources.at(x, y), x, y))
-  Mosaic { picture: Picture { format: strip.format, pixels }, sources, joins }
+  Mosaic { picture: Picture { format: strip.format, pixels }, sources, joins, stages }
 }
 
 // Adds the picture at `index` to a mosaic of those before it.
-fn join(strip: Strip, marks: Grid<Bool>, index: Int, edit sources: Sources) -> Join {
+fn join(
+  strip: Strip,
+  marks: Grid<Bool>,
+  index: Int,
+  edit sources: Sources,
+) -> (Join, ProofOnly<Stage>) {
   require 1 <= index < strip.pictures.size
   require marks.width == strip.width, marks.height == strip.height
   require sources.width == strip.width, sources.height == strip.height
   proved require keeps_features_whole(marks, sources, strip.end(index - 1))
+  proved require has_only_earlier(sources, index)
   claim sources.width == strip.width and sources.height == strip.height
   claim if succeeds { keeps_features_whole(marks, sources, strip.end(index)) }
-  claim if succeeds and result.is_old_legal { result.new_cost <= result.old_cost }
+  claim if succeeds and result.0.is_old_legal { result.0.new_cost <= result.0.old_cost }
+  claim if succeeds { has_only_earlier(sources, index + 1) }
+  claim if succeeds {
+    identical(result.1.before, old sources) and identical(result.1.after, sources)
+  }
+
+  claim if succeeds { is_join(strip, marks, index, result.1, result.0) }
+  claim if succeeds { old_search.is_old_seam(result.1.overlap, result.1.old_seam) }
   claim if fails {
     every other: Sources { not is_allowed(strip, marks, other) }
   }
@@ -184,6 +284,7 @@ fn join(strip: Strip, marks: Grid<Bool>, index: Int, edit sources: Sources) -> J
     any chain: Chain { blocks(strip, marks, chain.points, refusal) }
   }
 
+  spec before = sources
   overlap = overlap_with(strip, marks, index, sources)
   margin = strip.start(index) - 1
   seam = minimum_cut(overlap) catch blocked {
@@ -194,7 +295,9 @@ fn join(strip: Strip, marks: Grid<Bool>, index: Int, edit sources: Sources) -> J
   }
 
   paint(edit sources, seam, margin, strip.end(index), u16(index))
-  compare(overlap, old_search.downward_seam(overlap), seam)
+  old_seam = old_search.downward_seam(overlap)
+  spec stage = Stage { before, overlap, old_seam, new_seam: seam, after: sources }
+  (compare(overlap, old_seam, seam), proof_only(stage))
 }
 
 // Scores the picture at `index` against the mosaic so far, in the columns that both cover.
@@ -228,18 +331,23 @@ fn paint(edit sources: Sources, seam: Seam, margin: Int, end: Int, source: u16) 
   require 0 <= margin <= end <= sources.width, seam.height == sources.height
   claim sources.width == old sources.width and sources.height == old sources.height
   claim every y in 0..sources.height {
-    every x in 0..end {
+    every x in 0..sources.width {
       sources.at(x, y)
-        == if is_right_of(seam, x - margin, y) { source } else { (old sources).at(x, y) }
+        == if x < end and is_right_of(seam, x - margin, y) {
+          source
+        } else {
+          (old sources).at(x, y)
+        }
     }
   }
 
   for y in 0..sources.height {
     for x in margin..end {
       invariant every row in 0..sources.height {
-        every column in 0..end {
-          is_painted =
-            (row < y or (row == y and column < x)) and is_right_of(seam, column - margin, row)
+        every column in 0..sources.width {
+          is_painted = column < end
+            and (row < y or (row == y and column < x))
+            and is_right_of(seam, column - margin, row)
           sources.at(column, row) == if is_painted { source } else { (old sources).at(column, row) }
         }
       }
