@@ -54,14 +54,39 @@ spec fn follows(before: Placed, placed: Placed) -> Bool {
   before.x < placed.x < before.right() < placed.right()
 }
 
+// Whether pictures of one format each follow the one before, and share a row. They do if each
+// starts above where every one ends.
+pub spec fn is_strip(pictures: [Placed]) -> Bool {
+  2 <= pictures.size <= 65_535
+    and every index in 1..pictures.size { follows(pictures[index - 1], pictures[index]) }
+    and every one in pictures {
+      every other in pictures {
+        one.picture.format == other.picture.format and one.y < other.bottom()
+      }
+    }
+}
+
 pub fn Strip.new(take pictures: List<Placed>) -> Strip {
   claim if succeeds { result.pictures == old pictures }
+  claim succeeds == is_strip(old pictures)
+
+  // No row that all of the pictures share is left out.
+  claim if succeeds {
+    any placed in result.pictures { placed.y == result.top }
+  }
+
+  claim if succeeds {
+    any placed in result.pictures { placed.bottom() == result.top + result.height }
+  }
 
   if pictures.size < 2 { fail Problem.too_few }
   if pictures.size > max_pictures { fail Problem.too_many }
   format = pictures[0].picture.format
   var top = Int(pictures[0].y), bottom = pictures[0].bottom()
   for index in 1..pictures.size {
+    // The rows from `top` to `bottom` are in every picture so far.
+    invariant every i in 0..index { pictures[i].y <= top and bottom <= pictures[i].bottom() }
+
     before = pictures[index - 1]
     placed = pictures[index]
     if placed.picture.format != format { fail Problem.different_format(index + 1) }
