@@ -14,6 +14,14 @@ import ./strip { Placed, Strip }
 
 claim never uses files except [io.read, file_trees.save_tree_with, file_trees.TreeWriter.add_file]
 
+// A run saves one folder at most, durably, and never in place of one that's there.
+claim before file_trees.save_tree_with(_, options, _) {
+  options.durable
+    and not options.replace_target
+    and not options.allow_empty_target
+    and not file_trees.save_tree_with called
+}
+
 // Joins overlapping PGM or PPM pictures of a trench wall, given from left to right.
 data Options {
   pictures: List<cli.File>,
@@ -60,7 +68,21 @@ fn read_strip(options: Options) -> Strip {
   Strip.new(pictures) catch problem { fail Failure.bad_input("{problem}") }
 }
 
+// Whether the marks are just the pixels of a picture that have some red, green or blue.
+spec fn is_painted_on(marks: Grid<Bool>, pixels: Grid<Pixel>) -> Bool {
+  marks.width == pixels.width and marks.height == pixels.height and every y in 0..marks.height {
+    every x in 0..marks.width {
+      Pixel { red, green, blue } = pixels.at(x, y)
+      marks.at(x, y) == (red + green + blue > 0)
+    }
+  }
+}
+
 fn read_marks(file: cli.File?, strip: Strip) -> Grid<Bool> {
+  claim if succeeds and file is not none {
+    any read_picture(_) returned painting { is_painted_on(result, painting.pixels) }
+  }
+
   named = file else return Grid.filled_by(strip.width, strip.height, (_, _) => false)
   pixels = read_picture(named).pixels
   if pixels.width != strip.width or pixels.height != strip.height {
@@ -88,6 +110,20 @@ fn save(out: Path, strip: Strip, joined: Mosaic) {
 }
 
 fn run(options: Options) {
+  // What's saved is the mosaic of the pictures and the marks that were read.
+  claim before mosaic.assemble(strip, marks) {
+    last read_strip returned given
+      and identical(given, strip)
+      and last read_marks returned painted
+      and identical(painted, marks)
+  }
+
+  claim before save(_, _, joined) {
+    last mosaic.assemble returned made and identical(made, joined)
+  }
+
+  claim if succeeds { save returned _ }
+
   strip = read_strip(options)
   marks = read_marks(options.marks, strip)
   joined = mosaic.assemble(strip, marks) catch refusal {

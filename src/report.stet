@@ -6,6 +6,12 @@ import ./picture { Format, MaxSample, Picture, Pixel }
 // Each pixel of the map is its source's number, from 1. The last picture is white, so that a viewer
 // shows the pictures in different shades.
 pub fn source_map(sources: Sources, picture_count: MaxSample) -> Picture {
+  claim result.format == Format { kind: :gray, max_sample: picture_count }
+  claim result.pixels.width == sources.width and result.pixels.height == sources.height
+  claim every y in 0..sources.height {
+    every x in 0..sources.width { result.pixels.at(x, y).red == sources.at(x, y) + 1 }
+  }
+
   Picture {
     format: Format { kind: :gray, max_sample: picture_count },
     pixels: Grid.filled_by(
