@@ -102,8 +102,51 @@ pub fn decode(file: [u8]) -> Picture {
   Picture { format, pixels }
 }
 
+// A pixel's bytes in a raw file: its gray, or its red, green and blue, with any high byte first.
+pub spec fn pixel_bytes(format: Format, pixel: Pixel) -> [u8] {
+  size = if format.max_sample < 256 { 1 } else { 2 }
+  match format.kind {
+    :gray => big_endian_bytes(pixel.red, size)
+    :color => big_endian_bytes(pixel.red, size)
+      + big_endian_bytes(pixel.green, size)
+      + big_endian_bytes(pixel.blue, size)
+  }
+}
+
+// The bytes of a row's pixels, in the columns before `end`.
+pub spec fn row_bytes(picture: Picture, y: Int, end: Int) -> [u8] {
+  require 0 <= y < picture.pixels.height, 0 <= end <= picture.pixels.width
+  decreases end
+
+  if end == 0 { return [] }
+  row_bytes(picture, y, end - 1) + pixel_bytes(picture.format, picture.pixels.at(end - 1, y))
+}
+
+// The bytes of the rows above `end`, from the top.
+pub spec fn raster(picture: Picture, end: Int) -> [u8] {
+  require 0 <= end <= picture.pixels.height
+  decreases end
+
+  if end == 0 { return [] }
+  raster(picture, end - 1) + row_bytes(picture, end - 1, picture.pixels.width)
+}
+
+// The header that's written, which has no comments.
+pub spec fn header(picture: Picture) -> [u8] {
+  Picture { format, pixels } = picture
+  (if format.kind == :gray { "P5\n" } else { "P6\n" })
+    + signed_decimal(pixels.width)
+    + " "
+    + signed_decimal(pixels.height)
+    + "\n"
+    + signed_decimal(format.max_sample)
+    + "\n"
+}
+
 // Writes the format P5 or P6.
 pub fn encode(picture: Picture) -> List<u8> {
+  claim result == header(picture) + raster(picture, picture.pixels.height)
+
   Picture { format, pixels } = picture
   version = match format.kind {
     :gray => "P5"
@@ -112,7 +155,11 @@ pub fn encode(picture: Picture) -> List<u8> {
 
   var file = concat(["{version}\n{pixels.width} {pixels.height}\n{format.max_sample}\n"])
   for y in 0..pixels.height {
+    invariant file == header(picture) + raster(picture, y)
+
     for x in 0..pixels.width {
+      invariant file == header(picture) + raster(picture, y) + row_bytes(picture, y, x)
+
       pixel = pixels.at(x, y)
       samples = [pixel.red, pixel.green, pixel.blue]
       for sample in samples[..format.kind.samples_per_pixel] {
