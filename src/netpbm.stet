@@ -16,12 +16,22 @@ const line_ends = ascii_set("\r\n")
 // The part of a file that hasn't been read yet.
 type Reader { rest: [u8] }
 
+spec fn is_tail(tail: [u8], whole: [u8]) -> Bool {
+  tail.size <= whole.size and tail == whole[whole.size - tail.size..]
+}
+
 fn Reader.skip_comment(edit self) {
+  claim is_tail(@rest, old @rest)
+
   if @rest.starts_with("#") { @rest = @rest[(@rest.find_in(line_ends) else @rest.size)..] }
 }
 
 fn Reader.skip_blanks(edit self) {
+  claim is_tail(@rest, old @rest)
+
   loop {
+    invariant is_tail(@rest, old @rest)
+
     @rest = @rest.trim_start()
     if not @rest.starts_with("#") { return }
     @skip_comment()
@@ -29,6 +39,8 @@ fn Reader.skip_blanks(edit self) {
 }
 
 fn Reader.number(edit self) -> Int? {
+  claim is_tail(@rest, old @rest)
+
   @skip_blanks()
   end = @rest.skip(0, digits)
   number = try @rest[..end].parse_digits(10)
@@ -50,6 +62,12 @@ fn Reader.plain_samples(edit self, count: Int) -> List<u16> {
 
 // Reads samples that are written as bytes, as in the formats P5 and P6.
 fn Reader.raw_samples(edit self, count: Int, format: Format) -> List<u16> {
+  claim if succeeds { result.size == count and is_tail(@rest, old @rest) }
+  claim if succeeds {
+    start = (old @rest).size - @rest.size - count * sample_size(format)
+    every i in 0..count { raw_sample(old @rest, start, format, i) == result[i] }
+  }
+
   // Just one blank ends the header, since the first sample may look like another.
   @skip_comment()
   if @rest.first() is some(byte) and not byte.is_space() { fail Problem.bad_header }
@@ -63,7 +81,40 @@ fn Reader.raw_samples(edit self, count: Int, format: Format) -> List<u16> {
 // Whether each sample takes two bytes.
 fn is_wide(format: Format) -> Bool { format.max_sample > 255 }
 
+// How many bytes a sample takes in a raw file.
+pub spec fn sample_size(format: Format) -> Int {
+  if format.max_sample < 256 { 1 } else { 2 }
+}
+
+// The sample at an index, of those that begin at `start` in a raw file.
+pub spec fn raw_sample(file: [u8], start: Int, format: Format, index: Int) -> Int? {
+  if sample_size(format) == 1 { return Int(try file.get(start + index)) }
+  256 * Int(try file.get(start + 2 * index)) + Int(try file.get(start + 2 * index + 1))
+}
+
+// Whether a picture's pixels are the samples that begin at `start` in a raw file, row by row.
+pub spec fn is_stored_at(file: [u8], start: Int, picture: Picture) -> Bool {
+  Picture { format, pixels } = picture
+  every y in 0..pixels.height {
+    every x in 0..pixels.width {
+      Pixel { red, green, blue } = pixels.at(x, y)
+      at = y * pixels.width + x
+      match format.kind {
+        :gray => raw_sample(file, start, format, at) == red and green == red and blue == red
+        :color => raw_sample(file, start, format, 3 * at) == red
+          and raw_sample(file, start, format, 3 * at + 1) == green
+          and raw_sample(file, start, format, 3 * at + 2) == blue
+      }
+    }
+  }
+}
+
 pub fn decode(file: [u8]) -> Picture {
+  // A raw file's pixels are a run of its bytes. Where that run starts is only tested.
+  claim if succeeds and file.get(1) is some('5' | '6') {
+    any start: Int { is_stored_at(file, start, result) }
+  }
+
   ['P', version, ..] = file else fail Problem.unknown_format
   kind: Kind = match version {
     '2' | '5' => :gray
@@ -81,10 +132,17 @@ pub fn decode(file: [u8]) -> Picture {
   // Each pixel takes at least a byte. So a false header can't overflow the count or use up memory.
   if width > file.size / height { fail Problem.cut_short }
   count = width * height * kind.samples_per_pixel
+  spec body = reader.rest
+  prove body.size <= file.size and body == file[file.size - body.size..]
   samples = if version is '2' | '3' {
     reader.plain_samples(count)
   } else {
     reader.raw_samples(count, format)
+  }
+
+  spec start = file.size - reader.rest.size - count * sample_size(format)
+  prove if version is '5' | '6' {
+    every i in 0..count { raw_sample(file, start, format, i) == samples[i] }
   }
 
   if samples.any(sample => sample > maximum) { fail Problem.bad_sample }
@@ -99,12 +157,13 @@ pub fn decode(file: [u8]) -> Picture {
     }
   })
 
+  prove if version is '5' | '6' { is_stored_at(file, start, Picture { format, pixels }) }
   Picture { format, pixels }
 }
 
 // A pixel's bytes in a raw file: its gray, or its red, green and blue, with any high byte first.
 pub spec fn pixel_bytes(format: Format, pixel: Pixel) -> [u8] {
-  size = if format.max_sample < 256 { 1 } else { 2 }
+  size = sample_size(format)
   match format.kind {
     :gray => big_endian_bytes(pixel.red, size)
     :color => big_endian_bytes(pixel.red, size)

@@ -21,6 +21,37 @@ test "a raw file is written back byte for byte" (bytes: [u8; 36]) {
   expect encode(decode(file)) == file
 }
 
+type Extent = Int where 1 <= it <= 4
+
+test "a plain file and a raw one are read alike, whatever their shape, depth and spacing" (
+  width: Extent,
+  height: Extent,
+  maximum: MaxSample,
+  values: [u16; 48],
+) {
+  (kind, plain_version, raw_version) = each((Kind.gray, 2, 5), (Kind.color, 3, 6))
+  blank = each(" ", "\r\n\t", " # 1 2\n", "#\r")
+  samples = values[..width * height * kind.samples_per_pixel].map(
+    value => u16(Int(value) % (Int(maximum) + 1))
+  )
+  sizes = "{blank}{width}{blank}{height}{blank}{maximum}\n"
+  var plain = "P{plain_version}{sizes}", raw = concat(["P{raw_version}{sizes}"])
+  for sample in samples {
+    plain.add("{sample}{blank}")
+    if maximum > 255 { raw.push(u8(sample / 256)) }
+    raw.push(u8(sample % 256))
+  }
+
+  for picture in [decode(plain), decode(raw)] {
+    expect picture.format == Format { kind, max_sample: maximum }
+    expect (picture.pixels.width, picture.pixels.height) == (width, height)
+    expect picture.pixels.flat() == match kind {
+      :gray => samples.map(sample => Pixel.gray(sample))
+      :color => samples.chunks(3).map(rgb => Pixel { red: rgb[0], green: rgb[1], blue: rgb[2] })
+    }
+  }
+}
+
 test "a damaged file is refused" {
   expect decode(each("", "P", "P1 1 1 0", "GIF89a")) fails :unknown_format
   expect decode(
