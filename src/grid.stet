@@ -50,9 +50,6 @@ pub fn Grid.flat(self) -> List<T> {
   var values = List<T>()
   for done, row in @rows {
     invariant values.size == @width * done
-    invariant every y in 0..done {
-      every x in 0..@width { identical(values[y * @width + x], @at(x, y)) }
-    }
 
     values.extend(row)
   }

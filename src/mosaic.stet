@@ -92,10 +92,9 @@ pub fn assemble(strip: Strip, marks: Grid<Bool>) -> Mosaic {
   for index in 1..strip.pictures.size {
     // Features are whole as far as the pictures so far reach.
     invariant keeps_features_whole(marks, sources, strip.end(index - 1))
-    invariant has_only_earlier(sources, index)
-    invariant joins.size == index - 1 and stages.size == joins.size and leads_to(stages, sources)
+
+    // Each join so far is right for the map as it was then.
     invariant every i, stage in stages { is_join(strip, marks, i + 1, stage, joins[i]) }
-    invariant every stage in stages { old_search.is_old_seam(stage.overlap, stage.old_seam) }
 
     (done, stage) = join(strip, marks, index, edit sources)
     joins.push(done)

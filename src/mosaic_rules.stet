@@ -163,8 +163,7 @@ pub proof fn a_feature_has_one_source(marks: Grid<Bool>, sources: Sources, chain
   }
 }
 
-// No picture holds all of the feature that a refusal names. The earlier ones stop short of its end,
-// and the others begin after its start.
+// No picture holds all of the feature that a refusal names.
 pub proof fn no_picture_holds(
   strip: Strip,
   marks: Grid<Bool>,
@@ -175,6 +174,9 @@ pub proof fn no_picture_holds(
   require blocks(strip, marks, points, refusal)
   claim not (covers(strip, index, points[0].x) and covers(strip, index, refusal.at.x))
 
+  // The earlier pictures stop short of its end.
   if 0 <= index < refusal.index { pictures_advance(strip, index, refusal.index - 1) }
+
+  // The others begin after its start.
   if refusal.index <= index < strip.pictures.size { pictures_advance(strip, refusal.index, index) }
 }

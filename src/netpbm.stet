@@ -30,8 +30,6 @@ fn Reader.skip_blanks(edit self) {
   claim is_tail(@rest, old @rest)
 
   loop {
-    invariant is_tail(@rest, old @rest)
-
     @rest = @rest.trim_start()
     if not @rest.starts_with("#") { return }
     @skip_comment()
@@ -132,8 +130,6 @@ pub fn decode(file: [u8]) -> Picture {
   // Each pixel takes at least a byte. So a false header can't overflow the count or use up memory.
   if width > file.size / height { fail Problem.cut_short }
   count = width * height * kind.samples_per_pixel
-  spec body = reader.rest
-  prove body.size <= file.size and body == file[file.size - body.size..]
   samples = if version is '2' | '3' {
     reader.plain_samples(count)
   } else {
