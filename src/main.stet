@@ -83,6 +83,12 @@ fn read_marks(file: cli.File?, strip: Strip) -> Grid<Bool> {
     any read_picture(_) returned painting { is_painted_on(result, painting.pixels) }
   }
 
+  claim if succeeds and file is none {
+    every y in 0..result.height {
+      every x in 0..result.width { not result.at(x, y) }
+    }
+  }
+
   named = file else return Grid.filled_by(strip.width, strip.height, (_, _) => false)
   pixels = read_picture(named).pixels
   if pixels.width != strip.width or pixels.height != strip.height {

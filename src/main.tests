@@ -94,6 +94,17 @@ test "each join's line has its own costs, which can pass 16 bits" with scenarios
   })
 }
 
+test "a tall join of black to white costs more than 32 bits hold" with scenarios {
+  with_pictures(() => {
+    header = "P5 2 33000 65535\n"
+    write_file("west", concat([header, List.filled(4 * 33_000, u8(0))]))
+    write_file("east", concat([header, List.filled(4 * 33_000, u8(255))]))
+    cost = 33_000 * 2 * 65_535
+    expect run_command("{both} --out out")
+      == CommandResult { stdout: "pictures 1 and 2: new seam {cost}, old seam {cost} (legal)\n" }
+  })
+}
+
 test "color pictures that aren't level are cropped to the rows that they share" with scenarios {
   with_pictures(() => {
     write_file("west", "P6 2 2 255\nabcdefghijkl")
