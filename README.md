@@ -27,20 +27,26 @@ The exit code is 1 if a join is refused because no picture holds all of a featur
 Two 24-megapixel pictures that overlap by a third take about 4 seconds and 1 GB of memory. Ten take about 30 seconds and 4.5 GB.
 
 ## How sure it is
-**Proved,** of the pictures in memory, whenever a run gets as far as an answer:
-- Each pixel of the mosaic equals the pixel at the same place on the wall in the picture that the map names.
-- If each seam keeps touching marked pixels together, then so does the whole mosaic, and every feature has one source. That holds even where three or more pictures overlap.
-- A cut is refused only if every seam through that overlap would split a feature.
+**Proved,** whenever a run gets as far as a mosaic or a refusal. No proof says that it gets that far.
+- **Pixels.** Each pixel of the mosaic equals the pixel at the same place on the wall in the picture that the map names. The mosaic has every row that the pictures share, and pictures are accepted just when they make a strip.
+- **Features.** The marks are just the pixels that aren't black in the marks picture. If each seam keeps touching marked pixels together, which is checked (below), then so does the whole mosaic, and every feature has one source. That holds even where three or more pictures overlap.
+- **Refusals.** A strip is refused for a feature only if no way at all of sharing out its pixels would keep the features whole. The refusal has a pixel of a feature that no picture holds.
+- **Costs.** Each join's two costs are those of the seam that it drew on the map and of the seam that the old module returned. Both are measured on the scores that the old module was given, which are those of the new picture against the mosaic so far. The old seam is called legal just when it splits no feature. This is about the map as that join left it, since a later picture can cover part of a seam.
+- **Files.** A raw file's pixels are read unchanged from a run of its bytes. The bytes that are made for a picture are its header and then its pixels in order, and the map's picture has each source's number from 1.
+- **Saving.** The program only reads files and makes one call to save a folder, which it never allows to replace one. It passes its saving code the mosaic of the pictures and marks that it read.
 
-**Checked on every join.** The search itself isn't proved, so the program checks its answer, and stops without saving if that's wrong. It's proved that a seam which passes:
+**Checked on every join.** The search and the C module aren't proved, so the program checks their answers, and stops without saving if one is wrong. It's proved that a new seam which passes:
 - splits no feature;
 - costs no more than any other legal seam of any shape, and so no more than a legal old seam.
 
-The old module's own cost for its seam is also checked against the measure that's used for the new one.
+Each of the C module's scores is checked to be the difference in brightness, and its own cost for its seam is checked against the measure that's used for the new one.
 
 **Only tested:**
-- The C module's scores, which brightnesses it's given, and that its seam is the cheapest downward one.
-- That the search always finds its seam. It's compared with trying every seam, and with a textbook maximum flow.
-- That a refusal names a feature which no picture holds.
-- Reading and writing the files, which rows are kept, and that the printed costs belong to the seams on the map.
-- That nothing is overwritten, and that the output folder appears whole or not at all.
+- That the search always finds a seam that passes those checks. It's compared with trying every seam, and with a textbook maximum flow.
+- That the C module's seam is the cheapest downward one.
+- Reading the command line, and giving each file its position or its role as the marks.
+- Reading a file's header, and so where its pixels start, and reading plain (P2, P3) files.
+- That each saved file gets the right contents, for up to 65,535 pictures, and the text of the costs and of a refusal.
+- That Stet's library then overwrites nothing, and that the output folder appears whole or not at all, through kills, power cuts and a second run at the same time.
+
+`stet prove --list-claims` lists the claims themselves. The main ones are on `assemble` in src/mosaic.stet, and their terms are defined in src/mosaic_rules.stet.
