@@ -33,7 +33,7 @@ Two 24-megapixel pictures that overlap by a third take about 4 seconds and 1 GB 
 - **Refusals.** A strip is refused for a feature only if no way at all of sharing out its pixels would keep the features whole. The refusal has a pixel of a feature that no picture holds.
 - **Costs.** Each join's two costs are those of the seam that it drew on the map and of the seam that the old module returned. Both are measured on the scores that the old module was given, which are those of the new picture against the mosaic so far. The old seam is called legal just when it splits no feature. This is about the map as that join left it, since a later picture can cover part of a seam.
 - **Files.** A raw file's pixels are read unchanged from a run of its bytes. The bytes that are made for a picture are its header and then its pixels in order, and the map's picture has each source's number from 1.
-- **Saving.** The program only reads files and makes one call to save a folder, which it never allows to replace one. It passes its saving code the mosaic of the pictures and marks that it read.
+- **Saving.** Besides reading files, the program only asks Stet's library to save one folder, and never lets that replace another. It passes its saving code the mosaic of the pictures and marks that it read.
 
 **Checked on every join.** The search and the C module aren't proved, so the program checks their answers, and stops without saving if one is wrong. It's proved that a new seam which passes:
 - splits no feature;

@@ -1,4 +1,4 @@
-// The terms in which `assemble` claims the rules of NOTES.md, and two facts that follow from them.
+// The terms in which `assemble` claims the rules of NOTES.md, and some facts about them.
 part of mosaic
 
 // Whether a pixel of the mosaic is just what the map's picture shows at that place on the wall.
@@ -147,6 +147,12 @@ spec fn has_only_earlier(sources: Sources, index: Int) -> Bool {
   every y in 0..sources.height {
     every x in 0..sources.width { sources.at(x, y) < index }
   }
+}
+
+// The code and the terms above both use `start` and `end`, so this ties them to the pictures.
+pub proof fn start_and_end_are_exact(strip: Strip, index: Int, x: Int) {
+  require 0 <= index < strip.pictures.size
+  claim covers(strip, index, x) == (strip.start(index) <= x < strip.end(index))
 }
 
 // All of a feature has one source, however far it winds.
