@@ -14,6 +14,17 @@ test "a raw sample may look like a blank or a comment" {
   expect decode("P5 3 1 255#comment\n\n# ").pixels.flat().map(pixel => pixel.red) == [10, 35, 32]
 }
 
+// Read from the line feed on, every sample would be one place late, and the last would be left
+// over.
+test "a raw file whose header ends in CR LF is refused, even if its last sample looks like a blank" {
+  last: u8 = each('!', ' ', '\n', '#')
+  expect decode(concat(["P6\r\n2 1\r\n255\r\n", [200, 100, 50, 200, 100, last]])) fails :extra_data
+}
+
+test "a raw file with a row too many is refused, even if that row looks like a comment" {
+  expect decode("P5 3 1 255\nabc#ef") fails :extra_data
+}
+
 test "a raw file is written back byte for byte" (bytes: [u8; 36]) {
   (version, channels) = each((5, 1), (6, 3))
   (maximum, size) = each((255, 1), (65_535, 2))
