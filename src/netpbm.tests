@@ -63,6 +63,67 @@ test "a plain file and a raw one are read alike, whatever their shape, depth and
   }
 }
 
+// Samples that could pass for the text around them, and two that couldn't.
+table Lookalike   | byte: u8 {
+  tab             | '\t'
+  line_feed       | '\n'
+  form_feed       | 12
+  carriage_return | '\r'
+  space           | ' '
+  hash            | '#'
+  digit           | '7'
+  zero            | 0
+}
+
+table HeaderPart  | text: Str {
+  space           | " "
+  carriage_return | "\r"
+  line_feed       | "\n"
+  comment         | "#\n"
+}
+
+// A raw file of one row, with a choice of kind and depth. Returns it up to its maximum, and its
+// pixels.
+fn raw_parts(width: Extent, samples: [Lookalike; 24]) -> (Text, List<u8>) {
+  (version, channels) = each((5, 1), (6, 3))
+  (maximum, size) = each((255, 1), (65_535, 2))
+  (
+    "P{version}\n{width} 1\n{maximum}",
+    samples[..width * channels * size].map(sample => sample.byte),
+  )
+}
+
+test "a raw file is read as it was written or not at all, whatever is around its pixels" (
+  width: Extent,
+  samples: [Lookalike; 24],
+  header_end: List<HeaderPart>,
+  after: List<Lookalike>,
+) {
+  (start, pixels) = raw_parts(width, samples)
+  gap = header_end.first_items(each(0..=2)).map(part => part.text).join("")
+  file = concat([start, gap, "\n", pixels, after.first_items(each(0..=2)).map(extra => extra.byte)])
+  picture = decode(file) catch _ { return }
+  expect encode(picture) == concat([start, "\n", pixels])
+}
+
+test "a raw file is accepted just if its pixels are followed by nothing, or harmless blanks" (
+  width: Extent,
+  samples: [Lookalike; 24],
+  after: List<Lookalike>,
+) {
+  (start, pixels) = raw_parts(width, samples)
+  extra = after.first_items(each(0..=2))
+  file = concat([start, "\n", pixels, extra.map(one => one.byte)])
+
+  // If the first byte could be more of the header, the blanks could be the last of the pixels.
+  is_harmless = samples[0] is :digit | :zero and extra.all(one => one is not :hash | :digit | :zero)
+  if extra.is_empty() or is_harmless {
+    expect encode(decode(file)) == concat([start, "\n", pixels])
+  } else {
+    expect decode(file) fails :extra_data
+  }
+}
+
 test "a damaged file is refused" {
   expect decode(each("", "P", "P1 1 1 0", "GIF89a")) fails :unknown_format
   expect decode(
