@@ -24,6 +24,7 @@ SPEC.md is a short brief, so these were decided here. The owner may want another
 - Each picture has to start and end further right than the one before, and share at least one column with it.
 - A run takes from 2 to 65,535 pictures, which is as many as a PGM map can number.
 - Plain (P2, P3) and raw (P5, P6) files are read, and raw ones are written. A file with a second picture in it is refused.
+- A raw file's header has to end in just one blank, so one that ends in CR LF is refused. Only blanks may follow its pixels, and not even those if the pixels' first byte could be more of the header (a blank or #), since the file could then be read in two ways.
 - A refusal gives one pixel of the feature, counted from 0 at the mosaic's top left.
 - If the costs can't be printed, the saved folder stays.
 - A run that's killed while it saves may leave the hidden folder .partial-tree-of-NAME beside `--out`. The next save to that name removes it.

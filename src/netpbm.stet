@@ -46,7 +46,7 @@ fn Reader.number(edit self) -> Int? {
   number
 }
 
-// Reads samples that are written in decimal, as in the formats P2 and P3.
+// Reads the rest of the file as samples that are written in decimal, as in the formats P2 and P3.
 fn Reader.plain_samples(edit self, count: Int) -> List<u16> {
   var samples = List<u16>()
   for _ in 0..count {
@@ -55,11 +55,14 @@ fn Reader.plain_samples(edit self, count: Int) -> List<u16> {
     samples.push(u16.of(number) else fail Problem.bad_sample)
   }
 
+  @skip_blanks()
+  if not @rest.is_empty() { fail Problem.extra_data }
   samples
 }
 
-// Reads samples that are written as bytes, as in the formats P5 and P6.
+// Reads the rest of the file as samples that are written as bytes, as in the formats P5 and P6.
 fn Reader.raw_samples(edit self, count: Int, format: Format) -> List<u16> {
+  require count > 0
   claim if succeeds { result.size == count and is_tail(@rest, old @rest) }
   claim if succeeds {
     start = (old @rest).size - @rest.size - count * sample_size(format)
@@ -72,6 +75,13 @@ fn Reader.raw_samples(edit self, count: Int, format: Format) -> List<u16> {
   end = 1 + if is_wide(format) { 2 * count } else { count }
   bytes = @rest.slice(1, end) else fail Problem.cut_short
   @rest = @rest[end..]
+
+  // Some programs add a line end to the file. But others add to the header, as by ending it with
+  // CR LF. So if the samples begin as more header would, what's left may be the last of them.
+  is_ambiguous = bytes[0].is_space() or bytes[0] == '#'
+  surplus = if is_ambiguous { @rest } else { @rest.trim_start() }
+  if not surplus.is_empty() { fail Problem.extra_data }
+
   if not is_wide(format) { return bytes.map(byte => u16(byte)) }
   List.filled_by(count, i => u16(bytes[2 * i]) * 256 + bytes[2 * i + 1])
 }
@@ -142,8 +152,6 @@ pub fn decode(file: [u8]) -> Picture {
   }
 
   if samples.any(sample => sample > maximum) { fail Problem.bad_sample }
-  reader.skip_blanks()
-  if not reader.rest.is_empty() { fail Problem.extra_data }
 
   pixels = Grid.filled_by(width, height, (x, y) => {
     at = (y * width + x) * kind.samples_per_pixel
