@@ -48,6 +48,18 @@ test "the faintest paint in any one color marks a feature, at any depth" with sc
   })
 }
 
+test "a second layer of marks is refused, so that the first isn't left unprotected" with scenarios {
+  with_pictures(() => {
+    write_file("fault", "P2 6 1 1  0 0 1 1 0 0")
+    write_file("cobbles", "P2 6 1 1  1 0 0 0 0 0")
+    expect_failure(
+      "{both} --marks fault --marks cobbles",
+      2,
+      "--marks was given twice (see --help)",
+    )
+  })
+}
+
 // Picture n is two pixels wide, and shows 200 times n in both.
 test "the saved map names each of many pictures, in two bytes beyond 255" with scenarios {
   count = each(4, 255, 256, 300)
@@ -145,6 +157,7 @@ test "wrong input is explained" with scenarios {
     expect_failure("west --at 0,0 photo --at 1,0", 2, "\"photo\": it isn't a PGM or PPM picture")
     expect_failure("west --at 0,0 east --at 5,0", 2, "pictures 1 and 2 don't overlap")
     expect_failure("west --at 0,0 east", 2, "each picture needs one --at (see --help)")
+    expect_failure("{both} --out other", 2, "--out was given twice (see --help)")
     expect_failure("{both} --marks west", 2, "the marks are 5 by 1, but the mosaic is 6 by 1")
     write_file("tall", "P2 6 2 1  0 0 0 0 0 0  1 1 1 1 1 1")
     expect_failure("{both} --marks tall", 2, "the marks are 6 by 2, but the mosaic is 6 by 1")
