@@ -149,7 +149,8 @@ fn run(options: Options) {
 }
 
 fn main() -> u8 {
-  options = cli.read<Options>("seams") catch e { return cli.report(e) }
+  // Otherwise only the last --marks would count, and the features in the others could be split.
+  options = cli.read<Options>("seams", reject_repeats: true) catch e { return cli.report(e) }
   run(options) catch failure {
     (exit_code, message) = match failure {
       :refused(message) => (1, message)
