@@ -45,7 +45,8 @@ Each of the C module's scores is checked to be the difference in brightness, and
 - That the search always finds a seam that passes those checks. It's compared with trying every seam, and with a textbook maximum flow.
 - That the C module's seam is the cheapest downward one.
 - Reading the command line, and giving each file its position or its role as the marks.
-- Reading a file's header, and so where its pixels start, and reading plain (P2, P3) files.
+- That what's read from each file is handed on unchanged. So the proofs cover the steps from a photograph's file to the mosaic's, but not every link between them.
+- Reading a file's header, and so where its pixels start, refusing a file in which that's unclear, and reading plain (P2, P3) files.
 - That each saved file gets the right contents, for up to 65,535 pictures, and the text of the costs and of a refusal.
 - That Stet's library then overwrites nothing, and that the output folder appears whole or not at all, through kills, power cuts and a second run at the same time.
 
