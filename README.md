@@ -16,6 +16,7 @@ It prints:
 
     pictures 1 and 2: new seam 2946, old seam 2839 (splits a feature)
     pictures 2 and 3: new seam 3329, old seam 3748 (legal)
+    mosaic: 940 by 300 at 0,6
 
 - **Pictures** are PGM or PPM files of up to 16 bits, all of one kind and depth, already aligned and given from left to right. Each has an `--at`, which is where its top left pixel is on the wall, with y running down. The mosaic has the rows that all of them share.
 - **Marks** are optional. Run once without them, paint the features on a black layer over that mosaic, and save the layer as a PGM or PPM file. A run takes one such file, so merge any layers first. Every pixel that isn't black is protected, and pixels that touch, even at a corner, are one feature. Paint generously, since a feature sits a little differently in each picture.

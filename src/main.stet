@@ -111,7 +111,7 @@ fn save(out: Path, strip: Strip, joined: Mosaic) {
       fill: add => add(netpbm.encode(joined.picture)),
     )
     folder.add_file("sources.pgm", fill: add => add(netpbm.encode(map)))
-    folder.add_file("costs.txt", fill: add => add(report.costs(joined.joins)))
+    folder.add_file("costs.txt", fill: add => add(report.costs(strip, joined.joins)))
   })
 }
 
@@ -143,7 +143,7 @@ fn run(options: Options) {
     fail Failure.write_failed("can't save \"{options.out.text()}\": {e}")
   }
 
-  io.write_stdout(report.costs(joined.joins)) catch e {
+  io.write_stdout(report.costs(strip, joined.joins)) catch e {
     fail Failure.write_failed("the mosaic is saved, but its costs weren't printed: {e}")
   }
 }

@@ -20,7 +20,7 @@ fn expect_failure(command: Str, exit_code: u8, message: Str) {
 
 test "it saves the mosaic, the map and both costs" with scenarios {
   with_pictures(() => {
-    costs = "pictures 1 and 2: new seam 0, old seam 0 (legal)\n"
+    costs = "pictures 1 and 2: new seam 0, old seam 0 (legal)\nmosaic: 6 by 1 at 0,0\n"
     expect run_command("{both} --out out") == CommandResult { stdout: costs }
     expect read_file_bytes("out/mosaic.pgm") == concat(["P5\n6 1\n9\n", [1, 1, 1, 1, 4, 7]])
     expect read_file_bytes("out/sources.pgm") == concat(["P5\n6 1\n2\n", [1, 1, 1, 2, 2, 2]])
@@ -31,8 +31,8 @@ test "it saves the mosaic, the map and both costs" with scenarios {
 test "any color but black marks a feature, however dark" with scenarios {
   with_pictures(() => {
     write_file("marks", "P3 6 1 255  0 0 0  0 0 0  0 0 1  255 0 0  0 0 0  0 0 0")
-    expect run_command("{both} --marks marks --out out")
-      == CommandResult { stdout: "pictures 1 and 2: new seam 3, old seam 0 (splits a feature)\n" }
+    costs = "pictures 1 and 2: new seam 3, old seam 0 (splits a feature)\nmosaic: 6 by 1 at 0,0\n"
+    expect run_command("{both} --marks marks --out out") == CommandResult { stdout: costs }
     expect read_file_bytes("out/sources.pgm") == concat(["P5\n6 1\n2\n", [1, 1, 1, 1, 2, 2]])
   })
 }
@@ -42,8 +42,8 @@ test "the faintest paint in any one color marks a feature, at any depth" with sc
   paint = each("{faint} 0 0", "0 {faint} 0", "0 0 {faint}")
   with_pictures(() => {
     write_file("marks", "P3 6 1 {maximum}  0 0 0  0 0 0  {paint}  {paint}  0 0 0  0 0 0")
-    expect run_command("{both} --marks marks --out out")
-      == CommandResult { stdout: "pictures 1 and 2: new seam 3, old seam 0 (splits a feature)\n" }
+    costs = "pictures 1 and 2: new seam 3, old seam 0 (splits a feature)\nmosaic: 6 by 1 at 0,0\n"
+    expect run_command("{both} --marks marks --out out") == CommandResult { stdout: costs }
     expect read_file_bytes("out/sources.pgm") == concat(["P5\n6 1\n2\n", [1, 1, 1, 1, 2, 2]])
   })
 }
@@ -73,6 +73,7 @@ test "the saved map names each of many pictures, in two bytes beyond 255" with s
       }
     }
 
+    costs.add("mosaic: {count + 1} by 1 at 1,0\n")
     expect run_command("{command} --out out") == CommandResult { stdout: costs }
     expect read_file("out/costs.txt") == costs
     map = saved_samples("out/sources.pgm", count + 1, count)
@@ -100,6 +101,7 @@ test "each join's line has its own costs, which can pass 16 bits" with scenarios
     write_file("marks", "P2 7 1 1  0 0 0 1 1 0 0")
     costs = "pictures 1 and 2: new seam 80000, old seam 80000 (legal)\n"
       + "pictures 2 and 3: new seam 1000, old seam 600 (splits a feature)\n"
+      + "mosaic: 7 by 1 at 0,0\n"
     expect run_command("west --at 0,0 middle --at 2,0 east --at 4,0 --marks marks --out out")
       == CommandResult { stdout: costs }
     expect read_file("out/costs.txt") == costs
@@ -112,8 +114,9 @@ test "a tall join of black to white costs more than 32 bits hold" with scenarios
     write_file("west", concat([header, List.filled(4 * 33_000, u8(0))]))
     write_file("east", concat([header, List.filled(4 * 33_000, u8(255))]))
     cost = 33_000 * 2 * 65_535
-    expect run_command("{both} --out out")
-      == CommandResult { stdout: "pictures 1 and 2: new seam {cost}, old seam {cost} (legal)\n" }
+    costs =
+      "pictures 1 and 2: new seam {cost}, old seam {cost} (legal)\n" + "mosaic: 3 by 33000 at 0,0\n"
+    expect run_command("{both} --out out") == CommandResult { stdout: costs }
   })
 }
 
@@ -123,6 +126,15 @@ test "color pictures that aren't level are cropped to the rows that they share" 
     write_file("east", "P6 2 2 255\njklmnopqrstu")
     expect run_command("west --at -7,-1 east --at -6,0 --out out").exit_code == 0
     expect read_file("out/mosaic.ppm") == "P6\n3 1\n255\nghijklmno"
+  })
+}
+
+test "the last line shows that rows were dropped" with scenarios {
+  with_pictures(() => {
+    write_file("west", "P2 3 3 255  1 2 3  4 5 6  7 8 9")
+    write_file("east", "P2 3 3 255  9 5 3  4 5 6  7 8 9")
+    costs = "pictures 1 and 2: new seam 2, old seam 2 (legal)\nmosaic: 4 by 1 at 5,-1\n"
+    expect run_command("west --at 5,-3 east --at 6,-1 --out out") == CommandResult { stdout: costs }
   })
 }
 

@@ -37,7 +37,8 @@ save("marks.pgm", f"P5 {MOSAIC_WIDTH} {HEIGHT} 1\n", marks)
 
 arguments = f"1.ppm --at 0,0 2.ppm --at {OFFSET},0 --marks marks.pgm --out out".split()
 printed = subprocess.check_output([os.environ["PROGRAM"], *arguments], text=True)
-assert re.fullmatch(r"pictures 1 and 2: new seam \d+, old seam \d+ \(splits a feature\)\n", printed)
+assert re.fullmatch(r"pictures 1 and 2: new seam \d+, old seam \d+ \(splits a feature\)\n"
+                    f"mosaic: {MOSAIC_WIDTH} by {HEIGHT} at 0,0\n", printed)
 
 mosaic = load("out/mosaic.ppm", f"P6\n{MOSAIC_WIDTH} {HEIGHT}\n255\n")
 sources = load("out/sources.pgm", f"P5\n{MOSAIC_WIDTH} {HEIGHT}\n2\n")

@@ -11,4 +11,7 @@ code=0
 "$PROGRAM" photo --at 0,0 photo --at 1,0 --out wall > /dev/full 2> message || code=$?
 test "$code" = 3
 grep -q "^seams: the mosaic is saved, but its costs weren't printed: " message
-echo "pictures 1 and 2: new seam 0, old seam 0 (legal)" | diff - wall/costs.txt
+diff - wall/costs.txt <<END
+pictures 1 and 2: new seam 0, old seam 0 (legal)
+mosaic: 3 by 1 at 0,0
+END

@@ -37,7 +37,8 @@ except OSError as error:
     pathlib.Path(os.environ["SKIP_FILE"]).write_text("the command line is too long for this system")
     sys.exit()
 
-lines = printed.splitlines()
+*lines, last = printed.splitlines()
+assert last == f"mosaic: {COUNT + 1} by 1 at 0,0"
 assert len(lines) == COUNT - 1 and lines[-1].startswith("pictures 65534 and 65535: ")
 mosaic = load("out/mosaic.pgm", f"P5\n{COUNT + 1} 1\n255\n")
 sources = struct.unpack(f">{COUNT + 1}H", load("out/sources.pgm", f"P5\n{COUNT + 1} 1\n{COUNT}\n"))
