@@ -1,6 +1,8 @@
-// Lets a test draw an overlap or a seam as text, with a word for each row.
+// Lets a test draw an overlap or a seam as text, with a word for each row, and make up a picture.
 import ./grid { Grid }
 import ./overlap { Cell, Overlap, Seam, Side }
+import ./picture { Format, Picture, Pixel }
+import ./strip { Placed }
 
 // A digit is a score, and # is a marked cell that scores 0.
 pub fn drawn_overlap(drawing: Str) -> Overlap {
@@ -19,4 +21,10 @@ pub fn drawn_seam(drawing: Str) -> Seam {
   } else {
     Side.right
   })
+}
+
+// A picture whose pixels show their own column and row.
+pub fn placed_at(x: i32, y: i32, width: Size, height: Size, max_sample: u16 = 255) -> Placed {
+  pixels = Grid.filled_by(width, height, (column, row) => Pixel.gray(u16(10 * row + column)))
+  Placed { picture: Picture { format: Format { kind: :gray, max_sample }, pixels }, x, y }
 }

@@ -10,7 +10,8 @@ import ./mosaic { Mosaic }
 import ./netpbm
 import ./picture { Picture, Pixel }
 import ./report
-import ./strip { Placed, Strip }
+import ./strip { Placed }
+import ./wall { Wall }
 
 claim never uses files except [io.read, file_trees.save_tree_with, file_trees.TreeWriter.add_file]
 
@@ -58,14 +59,16 @@ fn read_picture(file: cli.File) -> Picture {
   }
 }
 
-fn read_strip(options: Options) -> Strip {
+fn read_wall(options: Options) -> Wall {
   var pictures = List<Placed>()
   for index, file in options.pictures {
     position = options.at[index]
     pictures.push(Placed { picture: read_picture(file), x: position.x, y: position.y })
   }
 
-  Strip.new(pictures) catch problem { fail Failure.bad_input("{problem}") }
+  Wall.new([pictures]) catch problem {
+    fail Failure.bad_input(if problem is :not_a_strip(_, why) { "{why}" } else { "{problem}" })
+  }
 }
 
 // Whether the marks are just the pixels of a picture that have some red, green or blue.
@@ -78,7 +81,7 @@ spec fn is_painted_on(marks: Grid<Bool>, pixels: Grid<Pixel>) -> Bool {
   }
 }
 
-fn read_marks(file: cli.File?, strip: Strip) -> Grid<Bool> {
+fn read_marks(file: cli.File?, wall: Wall) -> Grid<Bool> {
   claim if succeeds and file is not none {
     any read_picture(_) returned painting { is_painted_on(result, painting.pixels) }
   }
@@ -89,37 +92,37 @@ fn read_marks(file: cli.File?, strip: Strip) -> Grid<Bool> {
     }
   }
 
-  named = file else return Grid.filled_by(strip.width, strip.height, (_, _) => false)
+  named = file else return Grid.filled_by(wall.width, wall.height, (_, _) => false)
   pixels = read_picture(named).pixels
-  if pixels.width != strip.width or pixels.height != strip.height {
+  if pixels.width != wall.width or pixels.height != wall.height {
     fail Failure.bad_input(
-      "the marks are {pixels.width} by {pixels.height}, but the mosaic is {strip.width} by {strip.height}"
+      "the marks are {pixels.width} by {pixels.height}, but the mosaic is {wall.width} by {wall.height}"
     )
   }
 
-  Grid.filled_by(strip.width, strip.height, (x, y) => pixels.at(x, y) != Pixel.gray(0))
+  Grid.filled_by(wall.width, wall.height, (x, y) => pixels.at(x, y) != Pixel.gray(0))
 }
 
 // The folder has to be new, and appears whole or not at all. So no photograph can be overwritten,
 // and no mosaic can be left beside another run's map.
-fn save(out: Path, strip: Strip, joined: Mosaic) {
-  map = report.source_map(joined.sources, u16(strip.pictures.size))
+fn save(out: Path, wall: Wall, joined: Mosaic) {
+  map = report.source_map(joined.sources, u16(wall.picture_count()))
   options = system.TreeOptions { max_total_bytes: Size.largest(), mode: 0o666 }
   file_trees.save_tree_with(out, options, (edit folder) => {
     folder.add_file(
-      "mosaic.{strip.format.kind.extension}",
+      "mosaic.{wall.format.kind.extension}",
       fill: add => add(netpbm.encode(joined.picture)),
     )
     folder.add_file("sources.pgm", fill: add => add(netpbm.encode(map)))
-    folder.add_file("costs.txt", fill: add => add(report.costs(strip, joined.joins)))
+    folder.add_file("costs.txt", fill: add => add(report.costs(wall, joined.joins)))
   })
 }
 
 fn run(options: Options) {
   // What's saved is the mosaic of the pictures and the marks that were read.
   claim before mosaic.assemble(strip, marks) {
-    last read_strip returned given
-      and identical(given, strip)
+    last read_wall returned given
+      and identical(given.tiers[0].strip, strip)
       and last read_marks returned painted
       and identical(painted, marks)
   }
@@ -130,20 +133,20 @@ fn run(options: Options) {
 
   claim if succeeds { save returned _ }
 
-  strip = read_strip(options)
-  marks = read_marks(options.marks, strip)
-  joined = mosaic.assemble(strip, marks) catch refusal {
+  wall = read_wall(options)
+  marks = read_marks(options.marks, wall)
+  joined = mosaic.assemble(wall.tiers[0].strip, marks) catch refusal {
     fail Failure.refused(
       "can't join pictures {refusal.index} and {refusal.index + 1}: "
         + "no picture holds all of the feature marked at {refusal.at.x},{refusal.at.y}"
     )
   }
 
-  save(options.out.path(), strip, joined) catch e {
+  save(options.out.path(), wall, joined) catch e {
     fail Failure.write_failed("can't save \"{options.out.text()}\": {e}")
   }
 
-  io.write_stdout(report.costs(strip, joined.joins)) catch e {
+  io.write_stdout(report.costs(wall, joined.joins)) catch e {
     fail Failure.write_failed("the mosaic is saved, but its costs weren't printed: {e}")
   }
 }

@@ -2,7 +2,7 @@
 import ./grid { Grid }
 import ./mosaic { Join, Sources }
 import ./picture { Format, MaxSample, Picture, Pixel }
-import ./strip { Strip }
+import ./wall { Wall }
 
 // Each pixel of the map is its source's number, from 1. The last picture is white, so that a viewer
 // shows the pictures in different shades.
@@ -24,7 +24,7 @@ pub fn source_map(sources: Sources, picture_count: MaxSample) -> Picture {
 }
 
 // A line for each join, and then the part of the wall that the mosaic shows.
-pub fn costs(strip: Strip, joins: [Join]) -> Text {
+pub fn costs(wall: Wall, joins: [Join]) -> Text {
   var text = ""
   for index, join in joins {
     verdict = if join.is_old_legal { "legal" } else { "splits a feature" }
@@ -32,5 +32,5 @@ pub fn costs(strip: Strip, joins: [Join]) -> Text {
     text.add("new seam {join.new_cost}, old seam {join.old_cost} ({verdict})\n")
   }
 
-  text + "mosaic: {strip.width} by {strip.height} at {strip.left},{strip.top}\n"
+  text + "mosaic: {wall.width} by {wall.height} at {wall.left},{wall.top}\n"
 }

@@ -1,8 +1,5 @@
-// A row of overlapping pictures along the wall, and the rectangle of it that the mosaic shows.
+// A row of overlapping pictures along the wall, and the rectangle of it that they share out.
 import ./picture { Format, Picture, Pixel }
-
-// The map of sources is a PGM file, whose samples go no higher than this.
-pub const max_pictures = 65_535
 
 // A picture, and where its top left pixel is on the wall.
 pub data Placed { picture: Picture, x: i32, y: i32 }
@@ -12,18 +9,16 @@ pub fn Placed.bottom(self) -> Int { Int(@y) + @picture.pixels.height }
 
 // A number here is that of the later of two pictures, counted from 1.
 pub type Problem =
-  | too_few
-  | too_many
+  | empty
   | different_format(Int)
   | out_of_order(Int)
   | no_overlap(Int)
   | no_shared_rows
 
-Problem is Shown {
+pub Problem is Shown {
   fn text(self) -> LogLine {
     match self {
-      :too_few => "it takes at least two pictures to make a join"
-      :too_many => "the map can't tell more than {max_pictures} pictures apart"
+      :empty => "it has no pictures"
       :different_format(n) =>
         "pictures {n - 1} and {n} must both be gray or both color, with one maximum"
       :out_of_order(n) =>
@@ -34,7 +29,7 @@ Problem is Shown {
   }
 }
 
-// The mosaic's top left pixel is at (left, top) on the wall. The methods below count from there.
+// The strip's top left pixel is at (left, top) on the wall. The methods below count from there.
 pub type Strip {
   pub readonly pictures: List<Placed>,
   pub readonly format: Format,
@@ -43,7 +38,7 @@ pub type Strip {
   pub readonly width: Size,
   pub readonly height: Size,
 }
-  claim @pictures.size >= 2 and @height > 0
+  claim @pictures.size >= 1 and @height > 0
   claim every placed in @pictures { placed.picture.format == @format }
   claim every placed in @pictures { placed.y <= @top and @top + @height <= placed.bottom() }
   claim @left == @pictures[0].x and @left + @width == @pictures[@pictures.size - 1].right()
@@ -57,7 +52,7 @@ spec fn follows(before: Placed, placed: Placed) -> Bool {
 // Whether pictures of one format each follow the one before, and share a row. They do if each
 // starts above where every one ends.
 pub spec fn is_strip(pictures: [Placed]) -> Bool {
-  2 <= pictures.size <= 65_535
+  pictures.size >= 1
     and every index in 1..pictures.size { follows(pictures[index - 1], pictures[index]) }
     and every one in pictures {
       every other in pictures {
@@ -66,7 +61,8 @@ pub spec fn is_strip(pictures: [Placed]) -> Bool {
     }
 }
 
-pub fn Strip.new(take pictures: List<Placed>) -> Strip {
+// `earlier` is how many pictures are in the tiers above, which a problem's numbers include.
+pub fn Strip.new(take pictures: List<Placed>, earlier: Size = 0) -> Strip {
   claim if succeeds { result.pictures == old pictures }
   claim succeeds == is_strip(old pictures)
 
@@ -79,8 +75,7 @@ pub fn Strip.new(take pictures: List<Placed>) -> Strip {
     any placed in result.pictures { placed.bottom() == result.top + result.height }
   }
 
-  if pictures.size < 2 { fail Problem.too_few }
-  if pictures.size > max_pictures { fail Problem.too_many }
+  if pictures.is_empty() { fail Problem.empty }
   format = pictures[0].picture.format
   var top = Int(pictures[0].y), bottom = pictures[0].bottom()
   for index in 1..pictures.size {
@@ -89,12 +84,13 @@ pub fn Strip.new(take pictures: List<Placed>) -> Strip {
 
     before = pictures[index - 1]
     placed = pictures[index]
-    if placed.picture.format != format { fail Problem.different_format(index + 1) }
+    number = earlier + index + 1
+    if placed.picture.format != format { fail Problem.different_format(number) }
     if placed.x <= before.x or placed.right() <= before.right() {
-      fail Problem.out_of_order(index + 1)
+      fail Problem.out_of_order(number)
     }
 
-    if placed.x >= before.right() { fail Problem.no_overlap(index + 1) }
+    if placed.x >= before.right() { fail Problem.no_overlap(number) }
     top = max(top, placed.y)
     bottom = min(bottom, placed.bottom())
   }
@@ -105,13 +101,16 @@ pub fn Strip.new(take pictures: List<Placed>) -> Strip {
   Strip { pictures, format, left, top, width, height: bottom - top }
 }
 
+pub fn Strip.right(self) -> Int { @left + @width }
+pub fn Strip.bottom(self) -> Int { @top + @height }
+
 // The first column that a picture covers.
 pub fn Strip.start(self, index: Int) -> Int { @pictures[index].x - @left }
 
 // The column after the last that a picture covers.
 pub fn Strip.end(self, index: Int) -> Int { @pictures[index].right() - @left }
 
-// What a picture shows at a place in the mosaic.
+// What a picture shows at a place in the strip.
 pub fn Strip.pixel(self, index: Int, x: Int, y: Int) -> Pixel {
   placed = @pictures[index]
   placed.picture.pixels.at(@left + x - placed.x, @top + y - placed.y)

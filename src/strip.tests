@@ -1,10 +1,4 @@
-import ./grid { Grid }
-
-// A picture whose pixels show their own column and row.
-fn placed_at(x: i32, y: i32, width: Size, height: Size, max_sample: u16 = 255) -> Placed {
-  pixels = Grid.filled_by(width, height, (column, row) => Pixel.gray(u16(10 * row + column)))
-  Placed { picture: Picture { format: Format { kind: :gray, max_sample }, pixels }, x, y }
-}
+import ./drawings { placed_at }
 
 test "the mosaic has every column, and the rows that all of the pictures share" {
   strip = Strip.new([placed_at(-5, 0, 4, 5), placed_at(-2, 2, 4, 5), placed_at(0, -1, 3, 5)])
@@ -17,9 +11,7 @@ test "the mosaic has every column, and the rows that all of the pictures share" 
 
 test "pictures that don't make a strip are refused" {
   first = placed_at(0, 0, 4, 2)
-  expect Strip.new([]) fails :too_few
-  expect Strip.new([first]) fails :too_few
-  expect Strip.new(List.filled(65_536, first)) fails :too_many
+  expect Strip.new([]) fails :empty
   expect Strip.new([first, placed_at(2, 0, 4, 2, max_sample: 254)]) fails :different_format(2)
   expect Strip.new([first, placed_at(0, 0, 5, 2)]) fails :out_of_order(2)
   expect Strip.new([first, placed_at(1, 0, 3, 2)]) fails :out_of_order(2)
