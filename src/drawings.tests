@@ -1,4 +1,5 @@
-// Lets a test draw an overlap or a seam as text, with a word for each row, and make up a picture.
+// Lets a test draw an overlap, a seam or marks as text, with a word for each row, and make up a
+// picture.
 import ./grid { Grid }
 import ./overlap { Cell, Overlap, Seam, Side }
 import ./picture { Format, Picture, Pixel }
@@ -21,6 +22,12 @@ pub fn drawn_seam(drawing: Str) -> Seam {
   } else {
     Side.right
   })
+}
+
+// A # is a marked pixel.
+pub fn drawn_marks(drawing: Str) -> Grid<Bool> {
+  rows = drawing.words().list()
+  Grid.filled_by(rows[0].size, rows.size, (x, y) => rows[y][x] == '#')
 }
 
 // A picture whose pixels show their own column and row.

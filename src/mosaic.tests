@@ -1,6 +1,8 @@
 import random
+import ./drawings { drawn_marks }
 import ./legacy { Legacy }
 import ./picture { Format, Kind, Pixel }
+import ./samples { listed_features, random_marks, random_pixel }
 import ./strip { Placed }
 
 const gray = Format { kind: :gray, max_sample: 255 }
@@ -10,11 +12,6 @@ fn drawn_picture(x: i32, drawing: Str) -> Placed {
   rows = drawing.words().list()
   pixels = Grid.filled_by(rows[0].size, rows.size, (column, y) => Pixel.gray(rows[y][column] - '0'))
   Placed { picture: Picture { format: gray, pixels }, x, y: 0 }
-}
-
-fn drawn_marks(drawing: Str) -> Grid<Bool> {
-  rows = drawing.words().list()
-  Grid.filled_by(rows[0].size, rows.size, (x, y) => rows[y][x] == '#')
 }
 
 // The scores in the overlap are 5, 0, 0 and 3.
@@ -56,14 +53,6 @@ test "where three pictures overlap, the third is scored against the mosaic so fa
   expect mosaic.joins[1] == Join { old_cost: 2, is_old_legal: true, new_cost: 2 }
 }
 
-fn random_pixel(edit rng: random.Rng, format: Format) -> Pixel {
-  samples = List.filled_by(3, _ => u16(rng.below(Int(format.max_sample) + 1)))
-  match format.kind {
-    :gray => Pixel.gray(samples[0])
-    :color => Pixel { red: samples[0], green: samples[1], blue: samples[2] }
-  }
-}
-
 // Two to five pictures that aren't level. Three or more often cover the same pixel.
 fn random_strip(edit rng: random.Rng, format: Format = gray) -> Strip {
   var pictures = List<Placed>(), start = rng.below(5) - 2, end = start + 2 + rng.below(6)
@@ -79,31 +68,6 @@ fn random_strip(edit rng: random.Rng, format: Format = gray) -> Strip {
   Strip.new(pictures)
 }
 
-fn random_marks(edit rng: random.Rng, strip: Strip, percent_marked: Int) -> Grid<Bool> {
-  flags = List.filled_by(strip.width * strip.height, _ => rng.below(100) < percent_marked)
-  Grid.filled_by(strip.width, strip.height, (x, y) => flags[y * strip.width + x])
-}
-
-// Lists each feature's pixels, by merging every group that a marked pixel touches.
-fn features(marks: Grid<Bool>) -> List<List<Point>> {
-  var groups = List<List<Point>>()
-  for y in 0..marks.height {
-    for x in 0..marks.width {
-      if not marks.at(x, y) { continue }
-      var merged: List<Point> = [Point { x, y }], others = List<List<Point>>()
-      for group in groups {
-        touches = group.any(point => (point.x - x).abs() <= 1 and (point.y - y).abs() <= 1)
-        if touches { merged.extend(group) } else { others.push(group) }
-      }
-
-      others.push(merged)
-      groups = others
-    }
-  }
-
-  groups
-}
-
 fn fits_a_picture(strip: Strip, feature: [Point]) -> Bool {
   strip.pictures.any(placed => feature.all(point => {
     0 <= strip.left + point.x - placed.x < placed.picture.pixels.width
@@ -113,10 +77,10 @@ fn fits_a_picture(strip: Strip, feature: [Point]) -> Bool {
 test "any strip is joined by the rules, unless some feature fits no picture" (seed: u32) {
   var rng = random.new(seed)
   strip = random_strip(edit rng)
-  marks = random_marks(edit rng, strip, each(0, 15, 35))
+  marks = random_marks(edit rng, strip.width, strip.height, each(0, 15, 35))
 
   mosaic = assemble(strip, marks) catch refusal {
-    expect features(marks)
+    expect listed_features(marks)
       .any(feature => feature.has(refusal.at) and not fits_a_picture(strip, feature))
     return
   }
@@ -129,7 +93,7 @@ test "any strip is joined by the rules, unless some feature fits no picture" (se
     }
   }
 
-  for feature in features(marks) {
+  for feature in listed_features(marks) {
     expect Set.of(feature.map(point => mosaic.sources.at(point.x, point.y))).size == 1
   }
 
@@ -215,7 +179,7 @@ fn expected_join(strip: Strip, marks: Grid<Bool>, index: Int) -> Join {
   new_takes = Grid.filled_by(after.width, after.height, (x, y) => after.at(x, y) == index)
   Join {
     old_cost: border_cost(old_takes, scores, start),
-    is_old_legal: features(marks).all(feature => {
+    is_old_legal: listed_features(marks).all(feature => {
       Set.of(feature.map(point => old_takes.at(point.x, point.y))).size == 1
     }),
     new_cost: border_cost(new_takes, scores, start),
@@ -225,7 +189,7 @@ fn expected_join(strip: Strip, marks: Grid<Bool>, index: Int) -> Join {
 test "every join reports its two seams, at any depth and in gray or color" (seed: u32) {
   var rng = random.new(seed)
   strip = random_strip(edit rng, Format { kind: each(Kind.all), max_sample: each(255, 65_535) })
-  marks = random_marks(edit rng, strip, 12)
+  marks = random_marks(edit rng, strip.width, strip.height, 12)
   mosaic = assemble(strip, marks) catch _ { return }
   expect mosaic.joins
     == List.filled_by(strip.pictures.size - 1, at => expected_join(strip, marks, at + 1))
