@@ -4,6 +4,7 @@ part proofs/cut
 import ./certificate { is_lower_bound }
 import ./grid { Chain, Grid, Point, is_unbroken, touch }
 import ./overlap { Overlap, Seam, cost, exact_cost, is_legal, legal }
+import ./pinned_search
 import ./search { Found, search }
 
 // `at` is a cell of a feature that runs from one margin to the other.
@@ -43,12 +44,18 @@ pub fn minimum_cut(overlap: Overlap) -> Seam {
   if blocking_feature(overlap) is some(at) { fail Blocked { at } }
   Found { seam, distances } =
     search(overlap) else panic("no seam was found, though no feature blocks the way")
-  if not is_legal(overlap, seam) { panic("the search found a seam that isn't legal") }
   if not is_lower_bound(overlap, distances, cost(overlap, seam)) {
     panic("the search couldn't show that its seam is the cheapest")
   }
 
-  seam
+  // That search takes no notice of pins, but it's much the faster, and often meets them anyway.
+  if is_legal(overlap, seam) { seam } else { pinned_cut(overlap) }
+}
+
+fn pinned_cut(overlap: Overlap) -> Seam {
+  found = pinned_search.search(overlap)
+  if not is_legal(overlap, found.seam) { panic("the search found a seam that isn't legal") }
+  found.seam
 }
 
 // Whether a cell is marked, and every legal seam takes it from the left picture.

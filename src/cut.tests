@@ -17,3 +17,8 @@ test "a feature blocks the way just when the search finds no seam" {
     expect (blocking_feature(overlap) is none) == (search(overlap) is not none)
   }
 }
+
+test "the cheapest seam gives way to a pin" {
+  expect minimum_cut(drawn_overlap("009#9")).flat() == drawn_seam("L....").flat()
+  expect minimum_cut(drawn_overlap("009L9")).flat() == drawn_seam("LLLL.").flat()
+}

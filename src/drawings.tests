@@ -5,11 +5,13 @@ import ./overlap { Cell, Overlap, Seam, Side }
 import ./picture { Format, Picture, Pixel }
 import ./strip { Placed }
 
-// A digit is a score, and # is a marked cell that scores 0.
+// A digit is a score, and # is a marked cell that scores 0. L and R are like #, but pinned.
 pub fn drawn_overlap(drawing: Str) -> Overlap {
   rows = drawing.words().list()
   Grid.filled_by(rows[0].size, rows.size, (x, y) => match rows[y][x] {
     '#' => Cell { score: 0, is_marked: true }
+    'L' => Cell { score: 0, is_marked: true, pin: :left }
+    'R' => Cell { score: 0, is_marked: true, pin: :right }
     else => Cell { score: u16(rows[y][x] - '0'), is_marked: false }
   })
 }

@@ -68,8 +68,8 @@ pub spec fn shown(strip: Strip, index: Int, x: Int, y: Int) -> Pixel? {
   }
 }
 
-// Whether an overlap has the marks of its columns, and scores the picture at `index` against the
-// mosaic that `before` is the map of. A margin has the score of the column beside it.
+// Whether an overlap has the marks of its columns and no pins, and scores the picture at `index`
+// against the mosaic that `before` is the map of. A margin has the score of the column beside it.
 pub spec fn is_scored(
   strip: Strip,
   marks: Grid<Bool>,
@@ -89,6 +89,7 @@ pub spec fn is_scored(
       every x in 0..overlap.width {
         column = (start - 1 + x).clamp(start, end - 1)
         overlap.at(x, y).is_marked == marks.at(start - 1 + x, y)
+          and overlap.at(x, y).pin is none
           and shown(strip, before.at(column, y), column, y) is some(left)
           and shown(strip, index, column, y) is some(right)
           and overlap.at(x, y).score == (Int(left.brightness()) - right.brightness()).abs()

@@ -10,7 +10,9 @@ pub fn score(left: Grid<u16>, right: Grid<u16>, marks: Grid<Bool>) -> Overlap {
   require marks.width == left.width + 2, marks.height == left.height
   claim result.width == marks.width and result.height == marks.height
   claim every y in 0..marks.height {
-    every x in 0..marks.width { result.at(x, y).is_marked == marks.at(x, y) }
+    every x in 0..marks.width {
+      result.at(x, y).is_marked == marks.at(x, y) and result.at(x, y).pin is none
+    }
   }
 
   claim every y in 0..marks.height {

@@ -2,7 +2,9 @@
 import ./grid { Grid, touch }
 
 // `score` is the mismatch between the pictures. A marked pixel is part of a protected feature.
-pub data Cell { score: u16, is_marked: Bool }
+// Between tiers, a feature that only one side holds is pinned to that side, in every one of its
+// cells. If an overlap has any pins, so does each feature that reaches a margin.
+pub data Cell { score: u16, is_marked: Bool, pin: Side? = none }
 
 // The first and last columns are margins, just outside the overlap. Only the left picture reaches
 // the first, and only the right picture the last. They show which features run out of the overlap.
@@ -13,12 +15,23 @@ pub type Side = left | right
 // A seam of any shape, given as the picture that each cell comes from.
 pub type Seam = Grid<Side>
 
-// A legal seam gives each margin to its own picture, and parts no marked cells that touch.
+// The side that a cell has to come from, if it has no choice.
+pub fn fixed_side(overlap: Overlap, x: Int, y: Int) -> Side? {
+  if x == 0 { :left } else if x == overlap.width - 1 { :right } else { overlap.at(x, y).pin }
+}
+
+// A legal seam gives each margin to its own picture and each pinned cell to its own side, and parts
+// no marked cells that touch.
 pub spec fn legal(overlap: Overlap, seam: Seam) -> Bool {
   seam.width == overlap.width
     and seam.height == overlap.height
     and every y in 0..seam.height {
       seam.at(0, y) == :left and seam.at(seam.width - 1, y) == :right
+    }
+    and every y in 0..seam.height {
+      every x in 0..seam.width {
+        overlap.at(x, y).pin is none or overlap.at(x, y).pin == seam.at(x, y)
+      }
     }
     and every y in 0..seam.height {
       every x in 0..seam.width {
@@ -42,6 +55,7 @@ pub fn is_legal(overlap: Overlap, seam: Seam) -> Bool {
   for y in 0..seam.height {
     if seam.at(0, y) != :left or seam.at(seam.width - 1, y) != :right { return false }
     for x in 0..seam.width {
+      if overlap.at(x, y).pin is some(side) and seam.at(x, y) != side { return false }
       if splits(overlap, seam, x, y, x + 1, y)
           or splits(overlap, seam, x, y, x - 1, y + 1)
           or splits(overlap, seam, x, y, x, y + 1)

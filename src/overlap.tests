@@ -18,3 +18,9 @@ test "a seam can't pass between marked cells that touch, even at a corner" {
   expect not is_legal(drawn_overlap("0#0 0#0"), drawn_seam("LL. L.."))
   expect is_legal(drawn_overlap(each("0#00 0#00", "0#0# #00#")), seam)
 }
+
+test "a pinned cell has to come from its own side" {
+  overlap = drawn_overlap("00L0 0000 0R00")
+  expect is_legal(overlap, drawn_seam(each("LLL. LL.. L...", "L.L. L... L.L.")))
+  expect not is_legal(overlap, drawn_seam(each("LL.. LL.. L...", "LLL. LL.. LL..")))
+}

@@ -1,6 +1,8 @@
-// Random pixels and marks for tests, and a slow way to list the features in them.
+// Random inputs for tests, and slow, plain ways to work out the answers.
+import graph
 import random
 import ./grid { Grid, Point }
+import ./overlap { Cell, Overlap, Side, cost, is_legal }
 import ./picture { Format, Pixel }
 
 pub fn random_pixel(edit rng: random.Rng, format: Format) -> Pixel {
@@ -39,4 +41,86 @@ pub fn listed_features(marks: Grid<Bool>) -> List<List<Point>> {
   }
 
   groups
+}
+
+pub fn random_overlap(seed: u32, width: Size, height: Size, percent_marked: Int) -> Overlap {
+  var rng = random.new(seed)
+  top_score = [2, 10, 65_536][seed % 3]  // With few scores, many seams tie.
+  cells = List.filled_by(width * height, _ => {
+    Cell { score: u16(rng.below(top_score)), is_marked: rng.below(100) < percent_marked }
+  })
+
+  Grid.filled_by(width, height, (x, y) => cells[y * width + x])
+}
+
+// Most of its features are pinned, and it has a legal seam.
+pub fn pinned_overlap(seed: u32, width: Size, height: Size, percent_marked: Int) -> Overlap {
+  var rng = random.new(seed)
+  var overlap = random_overlap(seed, width, height, percent_marked)
+  for points in listed_features(
+    Grid.filled_by(width, height, (x, y) => overlap.at(x, y).is_marked)
+  ) {
+    is_left = points.any(point => point.x == 0)
+    is_right = points.any(point => point.x == width - 1)
+    choice = if is_left { 0 } else if is_right { 1 } else { rng.below(3) }
+    pin: Side? = if choice == 0 { :left } else if choice == 1 { :right } else { none }
+    for Point { x, y } in points {
+      score = overlap.at(x, y).score
+      cell = if is_left and is_right {
+        Cell { score, is_marked: false }
+      } else {
+        Cell { score, is_marked: true, pin }
+      }
+
+      overlap.set(x, y, cell)
+    }
+  }
+
+  overlap
+}
+
+// Tries every way to share out the cells, and returns the least that a legal one costs.
+pub fn cheapest_of_all(overlap: Overlap) -> Int? {
+  (inner, height) = (overlap.width - 2, overlap.height)
+  costs = List.filled_by(1 << (inner * height), choice => choice).filter_map(choice => {
+    seam = Grid.filled_by(inner + 2, height, (x, y) => {
+      is_left = x == 0 or (x <= inner and (choice >> (y * inner + x - 1)) % 2 == 0)
+      if is_left { Side.left } else { Side.right }
+    })
+
+    if is_legal(overlap, seam) { cost(overlap, seam) } else { none }
+  })
+
+  costs.min()
+}
+
+// The textbook method, on a graph with a node for each cell, and one node for each margin and
+// the cells that are pinned to it.
+pub fn maximum_flow(overlap: Overlap) -> Int? {
+  uncuttable: u32 = 1_000_000_000
+  var edges = List<(Int, Int)>(), capacities = List<u32>()
+  for y in 0..overlap.height {
+    for x in 0..overlap.width {
+      for (dx, dy) in [(1, 0), (0, 1), (1, 1), (-1, 1)] {
+        if not overlap.has(x + dx, y + dy) { continue }
+        (one, other) = (overlap.at(x, y), overlap.at(x + dx, y + dy))
+        is_tied = one.is_marked and other.is_marked
+        if not is_tied and dx != 0 and dy != 0 { continue }
+        edges.push((node(overlap, x, y), node(overlap, x + dx, y + dy)))
+        capacities.push(if is_tied { uncuttable } else { u32(one.score) + other.score })
+      }
+    }
+  }
+
+  network = graph.Network.undirected(overlap.width * overlap.height, edges) else panic("bad node")
+  total = network.max_flow(0, overlap.width - 1, capacities).total
+  if total < uncuttable { total } else { none }
+}
+
+fn node(overlap: Overlap, x: Int, y: Int) -> Int {
+  if overlap.at(x, y).pin is some(side) {
+    return if side == :left { 0 } else { overlap.width - 1 }
+  }
+
+  if x == 0 or x == overlap.width - 1 { x } else { y * overlap.width + x }
 }

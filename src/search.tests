@@ -1,7 +1,6 @@
-import graph
-import random
 import ./drawings { drawn_overlap, drawn_seam }
-import ./overlap { Cell, cost, is_legal }
+import ./overlap { cost, is_legal }
+import ./samples { cheapest_of_all, maximum_flow, random_overlap }
 
 fn found_seam(overlap: Overlap) -> Seam { search(overlap)?.seam else panic("no seam was found") }
 
@@ -36,16 +35,6 @@ test "where the pictures agree, the seam is straight" {
   }
 }
 
-fn random_overlap(seed: u32, width: Size, height: Size, percent_marked: Int) -> Overlap {
-  var rng = random.new(seed)
-  top_score = [2, 10, 65_536][seed % 3]  // With few scores, many seams tie.
-  cells = List.filled_by(width * height, _ => {
-    Cell { score: u16(rng.below(top_score)), is_marked: rng.below(100) < percent_marked }
-  })
-
-  Grid.filled_by(width, height, (x, y) => cells[y * width + x])
-}
-
 // Returns the cost of the seam that the search finds, which has to be legal.
 fn found_cost(overlap: Overlap) -> Int? {
   seam = (try search(overlap)).seam
@@ -56,42 +45,7 @@ fn found_cost(overlap: Overlap) -> Int? {
 test "the seam is the cheapest of all the ways to share out the cells" (seed: u32) {
   (inner, height) = each((0, 2), (1, 4), (4, 1), (3, 3))
   overlap = random_overlap(seed, inner + 2, height, each(15, 45))
-  costs = List.filled_by(1 << (inner * height), choice => choice).filter_map(choice => {
-    seam = Grid.filled_by(inner + 2, height, (x, y) => {
-      is_left = x == 0 or (x <= inner and (choice >> (y * inner + x - 1)) % 2 == 0)
-      if is_left { Side.left } else { Side.right }
-    })
-
-    if is_legal(overlap, seam) { cost(overlap, seam) } else { none }
-  })
-
-  expect found_cost(overlap) == costs.min()
-}
-
-// The textbook method, on a graph with a node for each cell, and one node for each margin.
-fn maximum_flow(overlap: Overlap) -> Int? {
-  uncuttable: u32 = 1_000_000_000
-  var edges = List<(Int, Int)>(), capacities = List<u32>()
-  for y in 0..overlap.height {
-    for x in 0..overlap.width {
-      for (dx, dy) in [(1, 0), (0, 1), (1, 1), (-1, 1)] {
-        if not overlap.has(x + dx, y + dy) { continue }
-        (one, other) = (overlap.at(x, y), overlap.at(x + dx, y + dy))
-        is_tied = one.is_marked and other.is_marked
-        if not is_tied and dx != 0 and dy != 0 { continue }
-        edges.push((node(overlap, x, y), node(overlap, x + dx, y + dy)))
-        capacities.push(if is_tied { uncuttable } else { u32(one.score) + other.score })
-      }
-    }
-  }
-
-  network = graph.Network.undirected(overlap.width * overlap.height, edges) else panic("bad node")
-  total = network.max_flow(0, overlap.width - 1, capacities).total
-  if total < uncuttable { total } else { none }
-}
-
-fn node(overlap: Overlap, x: Int, y: Int) -> Int {
-  if x == 0 or x == overlap.width - 1 { x } else { y * overlap.width + x }
+  expect found_cost(overlap) == cheapest_of_all(overlap)
 }
 
 test "the seam costs what a maximum flow carries" (seed: u32) {
