@@ -2,6 +2,7 @@
 part proofs/cut
 
 import ./certificate { is_lower_bound }
+import ./flow { is_flow_bound }
 import ./grid { Chain, Grid, Point, is_unbroken, touch }
 import ./overlap { Overlap, Seam, cost, exact_cost, is_legal, legal }
 import ./pinned_search
@@ -55,6 +56,10 @@ pub fn minimum_cut(overlap: Overlap) -> Seam {
 fn pinned_cut(overlap: Overlap) -> Seam {
   found = pinned_search.search(overlap)
   if not is_legal(overlap, found.seam) { panic("the search found a seam that isn't legal") }
+  if not is_flow_bound(overlap, found.flow, cost(overlap, found.seam)) {
+    panic("the flow doesn't show that its seam is the cheapest")
+  }
+
   found.seam
 }
 
