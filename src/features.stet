@@ -7,6 +7,11 @@ pub data Feature { left: Point, right: Point, top: Point, bottom: Point }
 // `numbers` has each marked pixel's feature, counted from 1, and 0 at the others.
 pub data Features { numbers: Grid<u32>, all: List<Feature> }
 
+// The feature that a place is part of. The place may be outside the marks.
+pub fn Features.at(self, x: Int, y: Int) -> Feature? {
+  if @numbers.has(x, y) and @numbers.at(x, y) > 0 { @all[@numbers.at(x, y) - 1] } else { none }
+}
+
 // Features are in the order of their first pixels, row by row.
 pub fn find(marks: Grid<Bool>) -> Features {
   var numbers = Grid.filled_by(marks.width, marks.height, (_, _) => u32(0))

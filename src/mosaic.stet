@@ -209,11 +209,11 @@ fn paint(edit sources: Sources, seam: Seam, margin: Int, end: Int, source: u16) 
 }
 
 // The column may be beyond either margin.
-fn is_right_of(seam: Seam, x: Int, y: Int) -> Bool {
+pub fn is_right_of(seam: Seam, x: Int, y: Int) -> Bool {
   x >= seam.width or (x >= 0 and seam.at(x, y) == :right)
 }
 
-fn compare(overlap: Overlap, old_seam: Seam, new_seam: Seam) -> Join {
+pub fn compare(overlap: Overlap, old_seam: Seam, new_seam: Seam) -> Join {
   Join {
     old_cost: cost(overlap, old_seam),
     is_old_legal: is_legal(overlap, old_seam),
