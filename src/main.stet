@@ -1,4 +1,4 @@
-// seams PICTURE --at X,Y PICTURE --at X,Y ... [--marks FILE] --out FOLDER
+// seams PICTURE --at X,Y PICTURE --at X,Y ... [--tiers N,N,...] [--marks FILE] --out FOLDER
 //
 // Reads the pictures, joins them, and saves the mosaic, its map and the seams' costs.
 import cli
@@ -6,11 +6,11 @@ import file_trees
 import io
 import system
 import ./grid { Grid }
-import ./mosaic { Mosaic }
 import ./netpbm
 import ./picture { Picture, Pixel }
 import ./report
 import ./strip { Placed }
+import ./tiers { Joined }
 import ./wall { Wall }
 
 claim never uses files except [io.read, file_trees.save_tree_with, file_trees.TreeWriter.add_file]
@@ -23,16 +23,22 @@ claim before file_trees.save_tree_with(_, options, _) {
     and not file_trees.save_tree_with called
 }
 
-// Joins overlapping PGM or PPM pictures of a trench wall, given from left to right.
+// Joins overlapping PGM or PPM pictures of a trench wall, given from left to right, a tier at a
+// time.
 data Options {
   pictures: List<cli.File>,
   at: List<Position>,  // where each picture's top left pixel is on the wall
+  tiers: Text?,        // how many pictures each tier has, from the top
   marks: cli.File?,    // a picture of the mosaic's size, black except for protected features
   out: cli.File,       // a new folder for the mosaic, its map and the costs
 } where at.size == pictures.size, "each picture needs one --at"
 
 Options is cli.Cli {
-  pictures as "PICTURE", at as "--at X,Y", marks as "--marks FILE", out as "--out FOLDER"
+  pictures as "PICTURE",
+  at as "--at X,Y",
+  tiers as "--tiers N,N,...",
+  marks as "--marks FILE",
+  out as "--out FOLDER"
 }
 
 data Position { x: i32, y: i32 }
@@ -59,15 +65,46 @@ fn read_picture(file: cli.File) -> Picture {
   }
 }
 
-fn read_wall(options: Options) -> Wall {
-  var pictures = List<Placed>()
-  for index, file in options.pictures {
-    position = options.at[index]
-    pictures.push(Placed { picture: read_picture(file), x: position.x, y: position.y })
+// Reads the counts of --tiers, for a run of `total` pictures.
+fn tier_sizes(counts: Text?, total: Size) -> List<Size> {
+  given = counts else return [total]
+  var sizes = List<Size>()
+  for word in given.split(',') {
+    size = word.parse_digits(10) else 0
+    if not 1 <= size <= total {
+      fail Failure.bad_input(
+        "--tiers must give tier {sizes.size + 1} a whole number of pictures, from 1 to {total}"
+      )
+    }
+
+    sizes.push(size)
   }
 
-  Wall.new([pictures]) catch problem {
-    fail Failure.bad_input(if problem is :not_a_strip(_, why) { "{why}" } else { "{problem}" })
+  if sizes.sum() != total {
+    fail Failure.bad_input("--tiers adds up to {sizes.sum()}, but there are {total} pictures")
+  }
+
+  sizes
+}
+
+fn read_wall(options: Options) -> Wall {
+  var groups = List<List<Placed>>(), first = 0
+  for size in tier_sizes(options.tiers, options.pictures.size) {
+    var pictures = List<Placed>()
+    for index in first..first + size {
+      Position { x, y } = options.at[index]
+      pictures.push(Placed { picture: read_picture(options.pictures[index]), x, y })
+    }
+
+    groups.push(pictures)
+    first += size
+  }
+
+  Wall.new(groups) catch problem {
+    fail Failure.bad_input(match problem {
+      :not_a_strip(_, reason) if options.tiers is none => "{reason}"
+      else => "{problem}"
+    })
   }
 }
 
@@ -105,7 +142,7 @@ fn read_marks(file: cli.File?, wall: Wall) -> Grid<Bool> {
 
 // The folder has to be new, and appears whole or not at all. So no photograph can be overwritten,
 // and no mosaic can be left beside another run's map.
-fn save(out: Path, wall: Wall, joined: Mosaic) {
+fn save(out: Path, wall: Wall, joined: Joined) {
   map = report.source_map(joined.sources, u16(wall.picture_count()))
   options = system.TreeOptions { max_total_bytes: Size.largest(), mode: 0o666 }
   file_trees.save_tree_with(out, options, (edit folder) => {
@@ -114,30 +151,36 @@ fn save(out: Path, wall: Wall, joined: Mosaic) {
       fill: add => add(netpbm.encode(joined.picture)),
     )
     folder.add_file("sources.pgm", fill: add => add(netpbm.encode(map)))
-    folder.add_file("costs.txt", fill: add => add(report.costs(wall, joined.joins)))
+    folder.add_file("costs.txt", fill: add => add(report.costs(wall, joined)))
   })
 }
 
 fn run(options: Options) {
   // What's saved is the mosaic of the pictures and the marks that were read.
-  claim before mosaic.assemble(strip, marks) {
+  claim before tiers.assemble(wall, marks) {
     last read_wall returned given
-      and identical(given.tiers[0].strip, strip)
+      and identical(given, wall)
       and last read_marks returned painted
       and identical(painted, marks)
   }
 
   claim before save(_, _, joined) {
-    last mosaic.assemble returned made and identical(made, joined)
+    last tiers.assemble returned made and identical(made, joined)
   }
 
   claim if succeeds { save returned _ }
 
   wall = read_wall(options)
   marks = read_marks(options.marks, wall)
-  joined = mosaic.assemble(wall.tiers[0].strip, marks) catch refusal {
+  joined = tiers.assemble(wall, marks) catch refusal {
+    parts = if refusal.index is some(index) {
+      "pictures {index} and {index + 1}"
+    } else {
+      "the tiers"
+    }
+
     fail Failure.refused(
-      "can't join pictures {refusal.index} and {refusal.index + 1}: "
+      "can't join {parts}: "
         + "no picture holds all of the feature marked at {refusal.at.x},{refusal.at.y}"
     )
   }
@@ -146,7 +189,7 @@ fn run(options: Options) {
     fail Failure.write_failed("can't save \"{options.out.text()}\": {e}")
   }
 
-  io.write_stdout(report.costs(wall, joined.joins)) catch e {
+  io.write_stdout(report.costs(wall, joined)) catch e {
     fail Failure.write_failed("the mosaic is saved, but its costs weren't printed: {e}")
   }
 }

@@ -214,3 +214,170 @@ test "of two runs that save to one folder at once, only one does" with scenarios
 test "whatever fails, all three files are saved or none is" with scenarios {
   with_pictures(() => check_all_or_nothing("{both} --out out"))
 }
+
+// `map` has a word for each row, and a digit for each pixel.
+fn expect_join(command: Str, costs: Str, map: Str) {
+  expect run_command("{command} --out out") == CommandResult { stdout: costs }
+  expect read_file("out/costs.txt") == costs
+  rows = map.words().list()
+  header = "P5\n{rows[0].size} {rows.size}\n{command.count("--at")}\n"
+  expect read_file_bytes("out/sources.pgm")
+    == concat([header, rows.join("").bytes.map(digit => digit - '0')])
+}
+
+test "a seam between tiers can run where the old one can't" with scenarios {
+  with_pictures(() => {
+    write_file("a", "P2 4 4 255  50 50 50 50  50 50 50 50  50 50 50 50  50 50 50 50")
+    write_file("b", "P2 4 4 255  51 51 51 70  70 52 52 70  70 51 51 51  50 50 50 50")
+    expect_join(
+      "a --at 0,0 b --at 0,1 --tiers 1,1",
+      "tiers 1 and 2: new seam 16, old seam 18 (legal)\n" + "mosaic: 4 by 5 at 0,0\n",
+      "1111 2211 2211 2211 2222",
+    )
+  })
+}
+
+test "the mosaic has just the columns that every tier has" with scenarios {
+  with_pictures(() => {
+    write_file("a", "P2 4 4 255  34 36 12 26  42 41 35 29  40 32 47 23  42 18 28 18")
+    write_file("b", "P2 4 4 255  16 49 26 44  48 19 29 16  14 31 40 45  16 32 37 30")
+    write_file("c", "P2 3 3 255  49 23 45  40 38 43  26 13 45")
+    write_file("d", "P2 4 3 255  10 15 35 10  49 41 31 25  30 14 22 46")
+    write_file("e", "P2 3 4 255  24 25 19  44 38 15  15 30 42  41 16 29")
+    expect_join(
+      "a --at -1,-2 b --at 1,-1 c --at 0,0 d --at 1,0 e --at 3,0 --tiers 2,3",
+      "pictures 1 and 2: new seam 68, old seam 68 (legal)\n"
+        + "pictures 3 and 4: new seam 82, old seam 82 (legal)\n"
+        + "pictures 4 and 5: new seam 62, old seam 62 (legal)\n"
+        + "tiers 1 and 2: new seam 146, old seam 146 (legal)\n"
+        + "mosaic: 5 by 4 at 0,-1\n",
+      "12222 34455 34455 34455",
+    )
+  })
+}
+
+test "a feature that only the lower tier holds comes from there" with scenarios {
+  with_pictures(() => {
+    write_file("a", "P2 4 3 255  18 46 14 26  17 41 38 40  34 23 16 41")
+    write_file("b", "P2 4 3 255  11 34 37 48  10 38 27 24  47 16 30 11")
+    write_file("c", "P2 5 3 255  11 11 44 10 34  23 37 11 43 24  38 41 45 24 32")
+    write_file("d", "P2 3 3 255  24 24 39  28 11 36  45 16 21")
+    write_file("marks", "P2 6 4 255  0 0 0 0 0 0  0 255 255 255 255 0  0 0 0 0 0 0  0 0 0 0 0 0")
+    expect_join(
+      "a --at 0,0 b --at 2,0 c --at 0,1 d --at 3,1 --tiers 2,2 --marks marks",
+      "pictures 1 and 2: new seam 70, old seam 70 (legal)\n"
+        + "pictures 3 and 4: new seam 78, old seam 78 (legal)\n"
+        + "tiers 1 and 2: new seam 188, old seam 125 (splits a feature)\n"
+        + "mosaic: 6 by 4 at 0,0\n",
+      "111122 333334 333334 333334",
+    )
+  })
+}
+
+test "a feature that only the upper tier holds comes from there" with scenarios {
+  with_pictures(() => {
+    write_file("a", "P2 3 3 255  18 46 14  26 17 41  38 40 34")
+    write_file("b", "P2 5 3 255  23 16 41 11 34  37 48 10 38 27  24 47 16 30 11")
+    write_file("c", "P2 4 3 255  11 11 44 10  34 23 37 11  43 24 38 41")
+    write_file("d", "P2 4 3 255  45 24 32 24  24 39 28 11  36 45 16 21")
+    write_file("marks", "P2 6 4 255  0 0 0 0 0 0  0 0 0 0 0 0  0 255 255 255 255 0  0 0 0 0 0 0")
+    expect_join(
+      "a --at 0,0 b --at 1,0 c --at 0,1 d --at 2,1 --tiers 2,2 --marks marks",
+      "pictures 1 and 2: new seam 106, old seam 44 (splits a feature)\n"
+        + "pictures 3 and 4: new seam 32, old seam 32 (legal)\n"
+        + "tiers 1 and 2: new seam 106, old seam 84 (splits a feature)\n"
+        + "mosaic: 6 by 4 at 0,0\n",
+      "111222 111222 122222 334444",
+    )
+  })
+}
+
+test "a feature waits for the tier that holds it" with scenarios {
+  with_pictures(() => {
+    write_file("a", "P2 3 4 255  34 36 12  26 42 41  35 29 40  32 47 23")
+    write_file("b", "P2 3 4 255  42 18 28  18 16 49  26 44 48  19 29 16")
+    write_file("c", "P2 3 4 255  14 31 40  45 16 32  37 30 49  23 45 40")
+    write_file("marks", "P2 3 6 255  0 0 0  0 0 0  0 255 0  0 255 0  0 255 0  0 255 0")
+    expect_join(
+      "a --at 0,0 b --at 0,1 c --at 0,2 --tiers 1,1,1 --marks marks",
+      "tiers 1 and 2: new seam 68, old seam 68 (legal)\n"
+        + "tiers 2 and 3: new seam 46, old seam 46 (legal)\n"
+        + "mosaic: 3 by 6 at 0,0\n",
+      "111 111 333 333 333 333",
+    )
+  })
+}
+
+test "a feature that no tier holds is refused" with scenarios {
+  with_pictures(() => {
+    write_file("a", "P2 4 3 255  18 46 14 26  17 41 38 40  34 23 16 41")
+    write_file("b", "P2 4 3 255  11 34 37 48  10 38 27 24  47 16 30 11")
+    write_file("c", "P2 5 3 255  11 11 44 10 34  23 37 11 43 24  38 41 45 24 32")
+    write_file("d", "P2 3 3 255  24 24 39  28 11 36  45 16 21")
+    write_file("marks", "P2 6 4 255  0 255 0 0 0 0  0 0 255 255 255 0  0 0 0 0 0 0  0 0 0 0 0 0")
+    expect_failure(
+      "a --at 0,0 b --at 2,0 c --at 0,1 d --at 3,1 --tiers 2,2 --marks marks",
+      1,
+      "can't join the tiers: no picture holds all of the feature marked at 1,0",
+    )
+  })
+}
+
+test "a tier that doesn't overlap the rows shared above it is refused" with scenarios {
+  with_pictures(() => {
+    write_file("a", "P2 3 3 255  1 2 3  1 2 3  1 2 3")
+    write_file("b", "P2 3 3 255  1 2 3  1 2 3  1 2 3")
+    write_file("c", "P2 4 2 255  1 2 3 4  1 2 3 4")
+    expect_failure(
+      "a --at 0,0 b --at 1,-1 c --at 0,2 --tiers 2,1",
+      2,
+      "tier 2 shares no row with tier 1",
+    )
+  })
+}
+
+test "one tier is joined just as it is without --tiers" with scenarios {
+  with_pictures(() => {
+    costs = "pictures 1 and 2: new seam 0, old seam 0 (legal)\nmosaic: 6 by 1 at 0,0\n"
+    expect_join("{both} {each("", "--tiers 2")}", costs, "111222")
+  })
+}
+
+test "wrong counts are explained" with scenarios {
+  with_pictures(() => {
+    for count in ["0", "-1", "3", "", "1.0", "one", "+1", "99999999999999999999"] {
+      for tier, counts in ["{count},1", "1,{count}"] {
+        expect_failure(
+          "{both} --tiers {counts}",
+          2,
+          "--tiers must give tier {tier + 1} a whole number of pictures, from 1 to 2",
+        )
+      }
+    }
+
+    expect_failure("{both} --tiers 1", 2, "--tiers adds up to 1, but there are 2 pictures")
+    expect_failure("{both} --tiers 1,2", 2, "--tiers adds up to 3, but there are 2 pictures")
+    expect_failure("{both} --tiers 2 --tiers 2", 2, "--tiers was given twice (see --help)")
+    expect_failure("west --at 0,0 --tiers 1", 2, "it takes at least two pictures to make a join")
+  })
+}
+
+test "a wrong layout is explained, by tier" with scenarios {
+  with_pictures(() => {
+    write_file("a", "P2 2 2 9  1 1  1 1")
+    write_file("deep", "P2 2 2 99  1 1  1 1")
+    for (rest, message) in [
+      ("a --at 1,0 --tiers 1,1", "tier 2 must start and end lower than tier 1 does"),
+      ("a --at 2,1 --tiers 1,1", "tier 2 has no column that's in every tier above it"),
+      (
+        "deep --at 0,1 --tiers 1,1",
+        "tier 2 and tier 1 must both be gray or both color, with one maximum",
+      ),
+      ("a --at 0,1 a --at 2,1 --tiers 1,2", "tier 2: pictures 2 and 3 don't overlap"),
+      ("a --at 0,1 a --at 1,3 --tiers 1,2", "tier 2: no row of the wall is in every picture"),
+      ("a --at 2,0 --tiers 2", "tier 1: pictures 1 and 2 don't overlap"),
+    ] {
+      expect_failure("a --at 0,0 {rest}", 2, message)
+    }
+  })
+}

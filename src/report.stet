@@ -2,6 +2,7 @@
 import ./grid { Grid }
 import ./mosaic { Join, Sources }
 import ./picture { Format, MaxSample, Picture, Pixel }
+import ./tiers { Joined }
 import ./wall { Wall }
 
 // Each pixel of the map is its source's number, from 1. The last picture is white, so that a viewer
@@ -24,13 +25,24 @@ pub fn source_map(sources: Sources, picture_count: MaxSample) -> Picture {
 }
 
 // A line for each join, and then the part of the wall that the mosaic shows.
-pub fn costs(wall: Wall, joins: [Join]) -> Text {
+pub fn costs(wall: Wall, joined: Joined) -> Text {
+  var text = ""
+  for tier, joins in joined.picture_joins {
+    text.add(join_lines("pictures", wall.tiers[tier].first + 1, joins))
+  }
+
+  text.add(join_lines("tiers", 1, joined.tier_joins))
+  text + "mosaic: {wall.width} by {wall.height} at {wall.left},{wall.top}\n"
+}
+
+// The joins are of pictures or of tiers, which are numbered from `first`.
+fn join_lines(parts: Str, first: Int, joins: [Join]) -> Text {
   var text = ""
   for index, join in joins {
     verdict = if join.is_old_legal { "legal" } else { "splits a feature" }
-    text.add("pictures {index + 1} and {index + 2}: ")
+    text.add("{parts} {first + index} and {first + index + 1}: ")
     text.add("new seam {join.new_cost}, old seam {join.old_cost} ({verdict})\n")
   }
 
-  text + "mosaic: {wall.width} by {wall.height} at {wall.left},{wall.top}\n"
+  text
 }
