@@ -52,6 +52,12 @@ fn is_gradual(
 }
 
 // The distance where an edge leaves a corner.
-fn distance(overlap: Overlap, distances: Grid<Int>, x: Int, y: Int, direction: Direction) -> Int {
+pub fn distance(
+  overlap: Overlap,
+  distances: Grid<Int>,
+  x: Int,
+  y: Int,
+  direction: Direction,
+) -> Int {
   distances.at(slot(overlap, x, y, direction), y)
 }

@@ -50,11 +50,11 @@ pub fn minimum_cut(overlap: Overlap) -> Seam {
   }
 
   // That search takes no notice of pins, but it's much the faster, and often meets them anyway.
-  if is_legal(overlap, seam) { seam } else { pinned_cut(overlap) }
+  if is_legal(overlap, seam) { seam } else { pinned_cut(overlap, distances) }
 }
 
-fn pinned_cut(overlap: Overlap) -> Seam {
-  found = pinned_search.search(overlap)
+fn pinned_cut(overlap: Overlap, distances: Grid<Int>) -> Seam {
+  found = pinned_search.search(overlap, distances)
   if not is_legal(overlap, found.seam) { panic("the search found a seam that isn't legal") }
   if not is_flow_bound(overlap, found.flow, cost(overlap, found.seam)) {
     panic("the flow doesn't show that its seam is the cheapest")

@@ -1,6 +1,6 @@
 import ./drawings { drawn_overlap }
 import ./pinned_search { search }
-import ./samples { maximum_flow, pinned_overlap }
+import ./samples { maximum_flow, pinned_overlap, unpinned_distances }
 
 // A flow along one row, given as what each cell gets from the west.
 fn eastward(amounts: [Int]) -> Flow {
@@ -20,6 +20,6 @@ test "a flow that overfills a link, or comes from outside, shows nothing" {
 test "the search's flow shows just the cheapest seam's cost" (seed: u32) {
   overlap = pinned_overlap(seed, 9, 8, each(0, 15, 35))
   cheapest = maximum_flow(overlap) else panic("no seam is legal")
-  flow = search(overlap).flow
+  flow = search(overlap, unpinned_distances(overlap)).flow
   expect is_flow_bound(overlap, flow, cheapest) and not is_flow_bound(overlap, flow, cheapest + 1)
 }

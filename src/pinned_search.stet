@@ -5,6 +5,7 @@
 // The left's cells send out all that they can, and each free cell passes its excess downhill, to a
 // neighbor that's fewer steps from the right's cells. In the end, no excess has a way through, and
 // the cells that do have one are the right of the seam.
+import ./certificate { distance }
 import ./flow { Flow, Link, capacity }
 import ./grid { Grid }
 import ./overlap { Cell, Overlap, Seam, Side, fixed_side }
@@ -20,8 +21,9 @@ const cut_off = u32.max_value()
 // The nodes are row by row, so the first of two that are linked is the one that's flowed from.
 type Network { width: Size, nodes: List<Node> }
 
-pub fn search(overlap: Overlap) -> Found {
-  var network = Network.new(overlap)
+// `distances` are from the search that took no notice of pins, and give a flow to start from.
+pub fn search(overlap: Overlap, distances: Grid<Int>) -> Found {
+  var network = Network.new(overlap, distances)
   loop {
     network.count_steps()
     if not network.drain() { break }
@@ -37,7 +39,7 @@ pub fn search(overlap: Overlap) -> Found {
   }
 }
 
-fn Network.new(overlap: Overlap) -> Network {
+fn Network.new(overlap: Overlap, distances: Grid<Int>) -> Network {
   var network = Network { width: overlap.width, nodes: [] }
   network.nodes.reserve(overlap.width * overlap.height)
   for y in 0..overlap.height {
@@ -47,7 +49,8 @@ fn Network.new(overlap: Overlap) -> Network {
       network.nodes.push(Node { cell, inflows: [0; 4] })
       for link in Link.all {
         if overlap.has(x + link.dx, y + link.dy) {
-          network.send(at + network.offset(link), at, link, first_inflow(overlap, x, y, link))
+          amount = first_inflow(overlap, distances, x, y, link)
+          network.send(at + network.offset(link), at, link, amount)
         }
       }
     }
@@ -56,13 +59,34 @@ fn Network.new(overlap: Overlap) -> Network {
   network
 }
 
-// Every link that leads out of the left's cells starts full.
-fn first_inflow(overlap: Overlap, x: Int, y: Int, link: Link) -> Int {
-  is_left = fixed_side(overlap, x, y) == :left
-  if is_left == (fixed_side(overlap, x + link.dx, y + link.dy) == :left) { return 0 }
+// Every link that leads out of the left's cells starts full. The rest start with a maximum flow for
+// the margins alone, which leaves only the difference that the pins make.
+fn first_inflow(overlap: Overlap, distances: Grid<Int>, x: Int, y: Int, link: Link) -> Int {
+  side = fixed_side(overlap, x, y)
+  other_side = fixed_side(overlap, x + link.dx, y + link.dy)
+  if side is not none and side == other_side { return 0 }
+  if side != :left and other_side != :left {
+    return unpinned_inflow(overlap, distances, x, y, link)
+  }
+
   full = capacity(overlap.at(x, y), overlap.at(x + link.dx, y + link.dy), link)
     else panic("only part of a feature is pinned")
-  if is_left { -full } else { full }
+  if side == :left { -full } else { full }
+}
+
+// What crosses an edge is the change in distance along it, and what crosses a divided corner is the
+// change between its halves. Round any cell, those changes add up to nothing.
+fn unpinned_inflow(overlap: Overlap, distances: Grid<Int>, x: Int, y: Int, link: Link) -> Int {
+  match link {
+    :west =>
+      distance(overlap, distances, x, y + 1, :north) - distance(overlap, distances, x, y, :south)
+    :north =>
+      distance(overlap, distances, x, y, :east) - distance(overlap, distances, x + 1, y, :west)
+    :northwest =>
+      distance(overlap, distances, x, y, :west) - distance(overlap, distances, x, y, :north)
+    :northeast =>
+      distance(overlap, distances, x + 1, y, :north) - distance(overlap, distances, x + 1, y, :east)
+  }
 }
 
 fn Network.offset(self, link: Link) -> Int { link.dy * @width + link.dx }
@@ -94,6 +118,14 @@ fn Network.send(edit self, from: Int, to: Int, link: Link, amount: Int) {
   @nodes[to].excess += amount
 }
 
+// A queue's nodes are scattered, so most of the time would go on waiting for memory.
+fn Network.look_ahead(self, pending: Deque<Int>) {
+  at = pending.get(8) else return
+  for row in [at - @width, at, at + @width] { @nodes.prefetch(row) }
+  @nodes.prefetch(at - 1)
+  @nodes.prefetch(at + 1)
+}
+
 // Makes every node's `steps` exact, by spreading backward from the right's cells.
 fn Network.count_steps(edit self) {
   var pending = Deque<Int>()
@@ -103,6 +135,7 @@ fn Network.count_steps(edit self) {
   }
 
   while pending.pop_front() is some(at) {
+    @look_ahead(pending)
     each_neighbor(@width, @nodes.size, at, @nodes[at].cell.is_marked, (other, link) => {
       if @nodes[other].steps == cut_off
           and @nodes[other].cell.pin is none
@@ -127,6 +160,7 @@ fn Network.drain(edit self) -> Bool {
   // On large overlaps, it was fastest to count again after about this many corrections.
   var corrections_left = @nodes.size.ceil_div(6)
   while corrections_left > 0 and pending.pop_front() is some(at) {
+    @look_ahead(pending)
     while @nodes[at].excess > 0 and @nodes[at].steps != cut_off {
       if @pass_on(at, edit pending) { break }
       corrections_left -= 1

@@ -4,6 +4,7 @@ import random
 import ./grid { Grid, Point }
 import ./overlap { Cell, Overlap, Side, cost, is_legal }
 import ./picture { Format, Pixel }
+import ./search { search }
 
 pub fn random_pixel(edit rng: random.Rng, format: Format) -> Pixel {
   samples = List.filled_by(3, _ => u16(rng.below(Int(format.max_sample) + 1)))
@@ -123,4 +124,9 @@ fn node(overlap: Overlap, x: Int, y: Int) -> Int {
   }
 
   if x == 0 or x == overlap.width - 1 { x } else { y * overlap.width + x }
+}
+
+// What the search that takes no notice of pins hands on to the one that does.
+pub fn unpinned_distances(overlap: Overlap) -> Grid<Int> {
+  search(overlap)?.distances else panic("no seam was found")
 }
