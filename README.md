@@ -6,7 +6,7 @@ Build it, with a C compiler installed. The program is tmp/main, and needs the fo
 
     stet build
 
-Then draw three made-up photographs and join them:
+Then draw some made-up photographs and join three of them:
 
     cd tmp
     python3 ../demo/draw_wall.py
@@ -18,14 +18,32 @@ It prints:
     pictures 2 and 3: new seam 3329, old seam 3748 (legal)
     mosaic: 940 by 300 at 0,6
 
-- **Pictures** are PGM or PPM files of up to 16 bits, all of one kind and depth, already aligned and given from left to right. Each has an `--at`, which is where its top left pixel is on the wall, with y running down. The mosaic has the rows that all of them share.
-- **Marks** are optional. Run once without them, paint the features on a black layer over that mosaic, and save the layer as a PGM or PPM file. A run takes one such file, so merge any layers first. Every pixel that isn't black is protected, and pixels that touch, even at a corner, are one feature. Paint generously, since a feature sits a little differently in each picture.
+For a wall that's deeper than one picture, give the tiers from the top, and say how many pictures each has:
+
+    ./main west.ppm --at 0,0 middle.ppm --at 260,-4 east.ppm --at 520,6 \
+      low_west.ppm --at -10,200 low_middle.ppm --at 300,204 low_east.ppm --at 540,198 \
+      --tiers 3,3 --marks deep_marks.pgm --out deep_wall
+
+It prints:
+
+    pictures 1 and 2: new seam 2946, old seam 2839 (splits a feature)
+    pictures 2 and 3: new seam 3329, old seam 3748 (legal)
+    pictures 4 and 5: new seam 3592, old seam 2537 (splits a feature)
+    pictures 5 and 6: new seam 1724, old seam 1757 (legal)
+    tiers 1 and 2: new seam 6546, old seam 6445 (splits a feature)
+    mosaic: 940 by 502 at 0,6
+
+- **Pictures** are PGM or PPM files of up to 16 bits, all of one kind and depth, already aligned and given from left to right. Each has an `--at`, which is where its top left pixel is on the wall, with y running down. They're numbered from 1 across the whole command.
+- **Tiers** each have the rows that their pictures share. Without `--tiers` there's one. Each has to start and end lower than the one before, and share a row with it. The mosaic has the columns that all tiers share, and the last line gives its width, height and top left place on the wall. Each tier is joined from left to right, and then the tiers from the top down, with the old module turned on its side.
+- **Marks** are optional. Run once without them, paint the features on a black layer over that mosaic, and save the layer as a PGM or PPM file. A run takes one such file, so merge any layers first. Every pixel that isn't black is protected, and pixels that touch, even at a corner, are one feature. Paint generously, since a feature sits a little differently in each picture. Some picture has to *hold* each feature, by having all of it within its columns and its tier's rows. So a fault that runs down through several tiers has to be painted in pieces that don't touch.
 - **`--out`** names a folder that doesn't exist yet. It gets mosaic.ppm (or mosaic.pgm), sources.pgm, in which each pixel is the number of its picture from 1, and costs.txt.
 - **A seam's cost** adds up the difference in brightness between the pictures, on both sides of each pixel edge that it runs along.
 
 The exit code is 1 if a join is refused because no picture holds all of a feature, 2 for wrong input, and 3 if the result can't be saved or printed.
 
 Two 24-megapixel pictures that overlap by a third take about 4 seconds and 1 GB of memory. Ten take about 30 seconds and 4.5 GB.
+
+Three tiers of four 12-megapixel pictures that overlap by a third take about 30 seconds and 2.5 GB. A join of tiers takes a slower search if the cheapest seam would give a feature to a side that doesn't hold it. On pictures of pure noise, each such join adds about 45 seconds, and the run takes 3 GB. slow/deep_wall.sh runs that case.
 
 ## How sure it is
 **Proved,** whenever a run gets as far as a mosaic or a refusal. No proof says that it gets that far.

@@ -1,4 +1,4 @@
-"""Draws three made-up photographs of a trench wall, and their marks, in the current folder.
+"""Draws two tiers of three made-up photographs of a trench wall, and their marks, in the current folder.
 
 Each photograph sees the wall a little differently, as a hand-held camera would.
 """
@@ -7,8 +7,9 @@ import random
 
 WIDTH, HEIGHT = 420, 310
 # Name, position, the most that it shifts the wall up or down, and exposure.
-PHOTOGRAPHS = [("west", 0, 0, 0, 1.0), ("middle", 260, -4, 5, 1.02), ("east", 520, 6, -5, 0.99)]
-MOSAIC_TOP, MOSAIC_WIDTH, MOSAIC_HEIGHT = 6, 940, 300
+PHOTOGRAPHS = [("west", 0, 0, 0, 1.0), ("middle", 260, -4, 5, 1.02), ("east", 520, 6, -5, 0.99),
+               ("low_west", -10, 200, -4, 0.98), ("low_middle", 300, 204, 3, 1.01), ("low_east", 540, 198, 4, 1.0)]
+MOSAIC_TOP, MOSAIC_WIDTH, MOSAIC_HEIGHT, DEEP_MOSAIC_HEIGHT = 6, 940, 300, 502
 # The depth at which each layer ends, and its color.
 LAYERS = [(45, (74, 58, 44)), (105, (158, 128, 88)), (116, (222, 214, 196)), (180, (132, 104, 78)),
           (200, (52, 44, 40)), (255, (170, 150, 112)), (math.inf, (118, 116, 110))]
@@ -38,7 +39,8 @@ def wall_color(x, y):
 
 
 def is_marked(x, y):
-    return cobble_distance(x, y) < 1.35 or (y > 35 and abs(x - fault_x(y)) < 8)
+    """The fault is marked only as far as one picture reaches, or no picture would hold it."""
+    return cobble_distance(x, y) < 1.35 or (35 < y < MOSAIC_TOP + MOSAIC_HEIGHT and abs(x - fault_x(y)) < 8)
 
 
 def save(name, header, samples):
@@ -56,5 +58,6 @@ for name, left, top, shift, exposure in PHOTOGRAPHS:
             samples += [round(value * exposure) + grain for value in color]
     save(f"{name}.ppm", f"P6 {WIDTH} {HEIGHT} 255\n", samples)
 
-save("marks.pgm", f"P5 {MOSAIC_WIDTH} {MOSAIC_HEIGHT} 255\n",
-     [255 * is_marked(x, MOSAIC_TOP + y) for y in range(MOSAIC_HEIGHT) for x in range(MOSAIC_WIDTH)])
+for name, height in [("marks", MOSAIC_HEIGHT), ("deep_marks", DEEP_MOSAIC_HEIGHT)]:
+    save(f"{name}.pgm", f"P5 {MOSAIC_WIDTH} {height} 255\n",
+         [255 * is_marked(x, MOSAIC_TOP + y) for y in range(height) for x in range(MOSAIC_WIDTH)])
