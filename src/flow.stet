@@ -2,8 +2,10 @@
 //
 // No link carries more than a seam would pay to cut it. So any seam costs at least what flows out
 // of the cells on its left, which have to include the left margin and the cells pinned to the left.
+part proofs/flow
+
 import ./grid { Grid }
-import ./overlap { Cell, Overlap, Seam, exact_cost, fixed_side, legal }
+import ./overlap { Cell, Overlap, Seam, exact_cost, fixed_side, legal, paid, row_cost }
 
 // Each cell is linked to these four neighbors, and the other four are linked to it.
 pub table Link | dx: Int | dy: Int | is_edge: Bool {
@@ -33,10 +35,22 @@ pub fn is_flow_bound(overlap: Overlap, flow: Flow, bound: Int) -> Bool {
 
   var total = 0
   for y in 0..overlap.height {
+    invariant total == total_outflow(overlap, flow, y)
+    invariant is_checked(overlap, flow, y)
+
     for x in 0..overlap.width {
+      invariant total == total_outflow(overlap, flow, y) + row_outflow(overlap, flow, y, x)
+      invariant every column in 0..x { is_within_capacity(overlap, flow, column, y) }
+
       if not is_within_capacity(overlap, flow, x, y) { return false }
       total += least_outflow(overlap, flow, x, y)
     }
+  }
+
+  prove every seam: Seam {
+    if legal(overlap, seam) { total <= exact_cost(overlap, seam) }
+  } by {
+    seam_pays_total(overlap, flow, seam)
   }
 
   bound <= total
