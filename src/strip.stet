@@ -45,6 +45,10 @@ pub type Strip {
   claim every index in 1..@pictures.size { follows(@pictures[index - 1], @pictures[index]) }
   claim every placed in @pictures { @left <= placed.x and placed.right() <= @left + @width }
 
+  // No row that all of the pictures share is left out.
+  claim any placed in @pictures { placed.y == @top }
+  claim any placed in @pictures { placed.bottom() == @top + @height }
+
 spec fn follows(before: Placed, placed: Placed) -> Bool {
   before.x < placed.x < before.right() < placed.right()
 }
@@ -65,15 +69,6 @@ pub spec fn is_strip(pictures: [Placed]) -> Bool {
 pub fn Strip.new(take pictures: List<Placed>, earlier: Size = 0) -> Strip {
   claim if succeeds { result.pictures == old pictures }
   claim succeeds == is_strip(old pictures)
-
-  // No row that all of the pictures share is left out.
-  claim if succeeds {
-    any placed in result.pictures { placed.y == result.top }
-  }
-
-  claim if succeeds {
-    any placed in result.pictures { placed.bottom() == result.top + result.height }
-  }
 
   if pictures.is_empty() { fail Problem.empty }
   format = pictures[0].picture.format

@@ -1,6 +1,8 @@
 // Tiers of pictures down the wall, and the rectangle of it that the mosaic shows.
+part proofs/wall
+
 import ./picture { Format, Pixel }
-import ./strip { Placed, Strip }
+import ./strip { Placed, Strip, is_strip }
 
 // The map of sources is a PGM file, whose samples go no higher than this.
 pub const max_pictures = 65_535
@@ -43,30 +45,133 @@ pub type Wall {
   pub readonly width: Size,
   pub readonly height: Size,
 }
+  claim @tiers.size >= 1 and @width > 0 and @tier_of_picture.size <= 65_535
+  claim is_numbered(@tiers, @tier_of_picture)
+  claim every tier in @tiers { tier.strip.format == @format }
+  claim every index in 1..@tiers.size { follows(@tiers[index - 1].strip, @tiers[index].strip) }
+  claim @top == @tiers[0].strip.top and @top + @height == @tiers[@tiers.size - 1].strip.bottom()
+  claim every tier in @tiers {
+    @top <= tier.strip.top and tier.strip.bottom() <= @top + @height
+  }
+  claim every tier in @tiers {
+    tier.strip.left <= @left and @left + @width <= tier.strip.right()
+  }
+
+  // No column that all of the tiers share is left out.
+  claim any tier in @tiers { tier.strip.left == @left }
+  claim any tier in @tiers { tier.strip.right() == @left + @width }
+
+spec fn follows(above: Strip, below: Strip) -> Bool {
+  above.top < below.top < above.bottom() < below.bottom()
+}
+
+// The index after that of a tier's last picture.
+pub spec fn after(tier: Tier) -> Int { tier.first + tier.strip.pictures.size }
+
+// Whether the pictures are counted from 0 through the tiers in order, and each has its own tier.
+pub spec fn is_numbered(tiers: [Tier], tier_of_picture: [Size]) -> Bool {
+  tier_of_picture.size == (if tiers.size == 0 { 0 } else { after(tiers[tiers.size - 1]) })
+    and every index, tier in tiers {
+      tier.first == (if index == 0 { 0 } else { after(tiers[index - 1]) })
+        and after(tier) <= tier_of_picture.size
+        and every source in tier.first..after(tier) { tier_of_picture[source] == index }
+    }
+    and every source, index in tier_of_picture {
+      index < tiers.size and tiers[index].first <= source < after(tiers[index])
+    }
+}
+
+// Whether the rows that one tier's pictures share start and end lower than those of the tier above,
+// and overlap them.
+pub spec fn is_below(above: [Placed], below: [Placed]) -> Bool {
+  any low in below {
+    every high in above { high.y < low.y }
+  }
+    and any high in above {
+      every low in below { high.bottom() < low.bottom() }
+    }
+    and every high in above {
+      every low in below { low.y < high.bottom() }
+    }
+}
+
+// Whether two strips have one format, and the first starts to the left of where the other ends.
+pub spec fn matches(one: [Placed], other: [Placed]) -> Bool {
+  one.size > 0
+    and other.size > 0
+    and one[0].picture.format == other[0].picture.format
+    and one[0].x < other[other.size - 1].right()
+}
+
+// Whether strips of one format are each below the one before, and share a column.
+pub spec fn is_wall(groups: [List<Placed>]) -> Bool {
+  2 <= groups.sum(pictures => pictures.size) <= 65_535
+    and every pictures in groups { is_strip(pictures) }
+    and every index in 1..groups.size { is_below(groups[index - 1], groups[index]) }
+    and every one in groups {
+      every other in groups { matches(one, other) }
+    }
+}
+
+// Whether each tier has just the pictures of its group.
+pub spec fn has_groups(tiers: [Tier], groups: [List<Placed>]) -> Bool {
+  tiers.size == groups.size and every index, tier in tiers { tier.strip.pictures == groups[index] }
+}
+
+spec fn is_stack(tiers: [Tier]) -> Bool {
+  every index in 1..tiers.size { follows(tiers[index - 1].strip, tiers[index].strip) }
+    and every one in tiers {
+      every other in tiers {
+        one.strip.format == other.strip.format and one.strip.left < other.strip.right()
+      }
+    }
+}
 
 // Takes each tier's pictures, from the top.
 pub fn Wall.new(take groups: List<List<Placed>>) -> Wall {
+  claim if succeeds { has_groups(result.tiers, old groups) }
+  claim succeeds == is_wall(old groups)
+
   count = groups.sum(pictures => pictures.size)
   if count < 2 { fail Problem.too_few }
   if count > max_pictures { fail Problem.too_many }
   var tiers = List<Tier>(), tier_of_picture = List<Size>()
-  for pictures in take groups {
+  for index, pictures in take groups {
+    invariant has_groups(tiers, (old groups)[..index])
+    invariant every i in 0..index { is_strip((old groups)[i]) }
+    invariant is_numbered(tiers, tier_of_picture)
+    invariant tier_of_picture.size == (old groups)[..index].sum(group => group.size)
+
     first = tier_of_picture.size
-    tier_of_picture.grow_by(pictures.size, tiers.size)
-    row = Strip.new(pictures, first) catch problem {
-      fail Problem.not_a_strip(tiers.size + 1, problem)
-    }
+    tier_of_picture.grow_by(pictures.size, index)
+    row = Strip.new(pictures, first) catch problem { fail Problem.not_a_strip(index + 1, problem) }
 
     tiers.push(Tier { strip: row, first })
   }
 
+  proof stack_is_wall(tiers, old groups)
   Wall.stacked(tiers, tier_of_picture)
 }
 
 fn Wall.stacked(take tiers: List<Tier>, take tier_of_picture: List<Size>) -> Wall {
+  proved require 0 < tier_of_picture.size <= 65_535, is_numbered(tiers, tier_of_picture)
+  claim if succeeds { result.tiers == old tiers }
+  claim succeeds == is_stack(old tiers)
+
   format = tiers[0].strip.format
   var left = tiers[0].strip.left, right = tiers[0].strip.right()
+  if right <= left { fail Problem.no_shared_columns(1) }
   for index in 1..tiers.size {
+    // The columns from `left` to `right` are in every tier so far.
+    invariant every i in 0..index {
+      tiers[i].strip.left <= left and right <= tiers[i].strip.right()
+    }
+
+    invariant every i in 0..index {
+      tiers[0].strip.top <= tiers[i].strip.top
+        and tiers[i].strip.bottom() <= tiers[index - 1].strip.bottom()
+    }
+
     above = tiers[index - 1].strip
     below = tiers[index].strip
     if below.format != format { fail Problem.different_format(index + 1) }

@@ -28,6 +28,7 @@ test "a tier that's out of place is named" {
   expect Wall.new([[first], [placed_at(0, 0, 4, 4)]]) fails :out_of_order(2)
   expect Wall.new([[first], [placed_at(0, 1, 4, 2)]]) fails :out_of_order(2)
   expect Wall.new([[first], [placed_at(0, 3, 4, 2)]]) fails :no_overlap(2)
+  expect Wall.new([[placed_at(0, -1, 0, 3)], [first]]) fails :no_shared_columns(1)
   expect Wall.new([[first], [placed_at(4, 1, 4, 3)]]) fails :no_shared_columns(2)
   expect Wall.new([
     [first],
