@@ -112,11 +112,18 @@ test "any wall is joined by the rules, unless no picture holds some feature" (se
 // The map of the first `count` tiers, each cut down to the mosaic's columns after it's joined.
 fn map_so_far(wall: Wall, marks: Grid<Bool>, count: Int) -> Sources {
   found = features.find(marks)
-  top = join_pictures(wall, found, 0).sources
+  top = join_pictures(wall, proof_only(marks), found, 0).sources
   var sources =
     Grid.filled_by(wall.width, wall.height, (x, y) => if top.has(x, y) { top.at(x, y) } else { 0 })
   for tier in 1..count {
-    _ = join_tier(wall, found, tier, join_pictures(wall, found, tier).sources, edit sources)
+    _ = join_tier(
+      wall,
+      proof_only(marks),
+      found,
+      tier,
+      join_pictures(wall, proof_only(marks), found, tier).sources,
+      edit sources,
+    )
   }
 
   sources

@@ -154,7 +154,7 @@ pub proof fn links_itself(marks: Grid<Bool>, point: Point) {
   chain_links(marks, Chain { points: [point] }, point, point)
 }
 
-proof fn link_grows(marks: Grid<Bool>, from: Point, to: Point, next: Point) {
+pub proof fn link_grows(marks: Grid<Bool>, from: Point, to: Point, next: Point) {
   require is_linked(marks, from, to), touch(to.x, to.y, next.x, next.y), is_marked(marks, next)
   claim is_linked(marks, from, next)
 
@@ -166,7 +166,7 @@ proof fn link_grows(marks: Grid<Bool>, from: Point, to: Point, next: Point) {
 }
 
 // What's linked to one pixel of a chain is linked to them all.
-proof fn link_follows(marks: Grid<Bool>, from: Point, points: [Point], start: Int, end: Int) {
+pub proof fn link_follows(marks: Grid<Bool>, from: Point, points: [Point], start: Int, end: Int) {
   require is_unbroken(points), every point in points { is_marked(marks, point) }
   require 0 <= start < points.size, 0 <= end < points.size, is_linked(marks, from, points[start])
   claim is_linked(marks, from, points[end])
@@ -179,7 +179,7 @@ proof fn link_follows(marks: Grid<Bool>, from: Point, points: [Point], start: In
   }
 }
 
-proof fn links_meet(marks: Grid<Bool>, first: Point, one: Point, other: Point) {
+pub proof fn links_meet(marks: Grid<Bool>, first: Point, one: Point, other: Point) {
   require is_linked(marks, first, one), is_linked(marks, first, other)
   claim is_linked(marks, one, other)
 

@@ -1,0 +1,487 @@
+// Why each join of tiers leaves whole the features that are held so far.
+part of tiers
+
+// A map's value at a place in the mosaic, if the map begins at row `top`.
+spec fn source_at(sources: Sources, top: Int, point: Point) -> Int {
+  row = point.y - top
+  if 0 <= point.x < sources.width and 0 <= row < sources.height {
+    sources.at(point.x, row)
+  } else {
+    -1
+  }
+}
+
+// Whether a map takes a tier's rows from its own pictures, and keeps whole the features it holds.
+spec fn is_layer(wall: Wall, marks: Grid<Bool>, tier: Int, layer: Sources) -> Bool {
+  0 <= tier < wall.tiers.size
+    and layer.width == wall.width
+    and layer.height == wall.end(tier) - wall.start(tier)
+    and every row in 0..layer.height {
+      every x in 0..layer.width {
+        covers(wall, layer.at(x, row), x, wall.start(tier) + row)
+          and wall.tier_of_picture[layer.at(x, row)] == tier
+      }
+    }
+    and every one: Point {
+      every other: Point {
+        if is_held(wall, marks, tier, one)
+            and touch(one.x, one.y, other.x, other.y)
+            and is_marked(marks, other) {
+          source_at(layer, wall.start(tier), one) == source_at(layer, wall.start(tier), other)
+        }
+      }
+    }
+}
+
+// Whether a map takes the rows of the first `count` tiers from their pictures.
+spec fn is_drawn_from(wall: Wall, count: Int, sources: Sources) -> Bool {
+  1 <= count <= wall.tiers.size
+    and sources.width == wall.width
+    and sources.height == wall.height
+    and every y in 0..wall.end(count - 1) {
+      every x in 0..wall.width {
+        covers(wall, sources.at(x, y), x, y) and wall.tier_of_picture[sources.at(x, y)] < count
+      }
+    }
+}
+
+// Whether a map keeps whole the features that are held in the first `count` tiers.
+spec fn keeps_held_whole(wall: Wall, marks: Grid<Bool>, count: Int, sources: Sources) -> Bool {
+  every one: Point {
+    every other: Point {
+      if is_held_above(wall, marks, count, one)
+          and touch(one.x, one.y, other.x, other.y)
+          and is_marked(marks, other) {
+        source_at(sources, 0, one) == source_at(sources, 0, other)
+      }
+    }
+  }
+}
+
+// Whether a cell is marked just if either side holds the feature at a point, and is pinned just if
+// only one does, to that side.
+spec fn protects(wall: Wall, marks: Grid<Bool>, tier: Int, point: Point, cell: Cell) -> Bool {
+  (is_above, is_below) =
+    (is_held_above(wall, marks, tier, point), is_held(wall, marks, tier, point))
+  cell.is_marked == (is_above or is_below)
+    and (cell.pin == :left) == (is_above and not is_below)
+    and (cell.pin == :right) == (is_below and not is_above)
+}
+
+// Whether that's so of every cell in a turned overlap.
+spec fn is_protected(wall: Wall, marks: Grid<Bool>, tier: Int, overlap: Overlap) -> Bool {
+  1 <= tier < wall.tiers.size
+    and overlap.width == wall.end(tier - 1) - wall.start(tier) + 2
+    and overlap.height == wall.width
+    and every x in 0..overlap.height {
+      every row in 0..overlap.width {
+        protects(wall, marks, tier, Point { x, y: wall.start(tier) - 1 + row }, overlap.at(row, x))
+      }
+    }
+}
+
+// Whether a map has a layer's pixels below a turned seam, and is otherwise as it was.
+spec fn is_painted(
+  before: Sources,
+  seam: Seam,
+  start: Int,
+  layer: Sources,
+  after: Sources,
+) -> Bool {
+  after.width == before.width
+    and after.height == before.height
+    and layer.width == before.width
+    and seam.height == before.width
+    and 0 <= start
+    and every y in 0..after.height {
+      every x in 0..after.width {
+        row = y - start
+        is_taken =
+          0 <= row < layer.height and (row + 1 >= seam.width or seam.at(row + 1, x) == :right)
+        after.at(x, y) == if is_taken { layer.at(x, row) } else { before.at(x, y) }
+      }
+    }
+}
+
+// A tier ends no higher than any before it.
+proof fn tiers_descend(wall: Wall, earlier: Int, later: Int) {
+  require 0 <= earlier <= later < wall.tiers.size
+  claim wall.end(earlier) <= wall.end(later)
+  decreases later
+
+  if earlier < later { tiers_descend(wall, earlier, later - 1) }
+}
+
+proof fn held_is_inside(wall: Wall, marks: Grid<Bool>, tier: Int, point: Point) {
+  require is_held(wall, marks, tier, point)
+  claim is_marked(marks, point)
+    and 0 <= tier < wall.tiers.size
+    and wall.start(tier) <= point.y < wall.end(tier)
+
+  links_itself(marks, point)
+}
+
+proof fn held_spreads(wall: Wall, marks: Grid<Bool>, tier: Int, one: Point, other: Point) {
+  require is_held(wall, marks, tier, one),
+    touch(one.x, one.y, other.x, other.y),
+    is_marked(marks, other)
+  claim is_held(wall, marks, tier, other)
+
+  links_itself(marks, other)
+  link_grows(marks, other, other, one)
+  prove every far: Point {
+    if is_linked(marks, other, far) { is_linked(marks, one, far) }
+  } by {
+    links_meet(marks, other, one, far)
+  }
+}
+
+proof fn held_above_spreads(wall: Wall, marks: Grid<Bool>, count: Int, one: Point, other: Point) {
+  require is_held_above(wall, marks, count, one), count <= wall.tiers.size
+  require touch(one.x, one.y, other.x, other.y), is_marked(marks, other)
+  claim is_held_above(wall, marks, count, other)
+  claim count >= 1
+    and is_marked(marks, one)
+    and one.y < wall.end(count - 1)
+    and other.y < wall.end(count - 1)
+
+  prove every tier in 0..count {
+    if is_held(wall, marks, tier, one) {
+      is_held(wall, marks, tier, other)
+        and is_marked(marks, one)
+        and one.y < wall.end(count - 1)
+        and other.y < wall.end(count - 1)
+    }
+  } by {
+    held_spreads(wall, marks, tier, one, other)
+    held_is_inside(wall, marks, tier, one)
+    held_is_inside(wall, marks, tier, other)
+    tiers_descend(wall, tier, count - 1)
+  }
+}
+
+// Whether a picture covers a feature's furthest pixels.
+spec fn fits(wall: Wall, source: Int, feature: Feature) -> Bool {
+  covers(wall, source, feature.left.x, feature.top.y)
+    and covers(wall, source, feature.right.x, feature.bottom.y)
+}
+
+// The same for some picture of a tier, as `holds` tests it.
+spec fn spans(wall: Wall, tier: Int, feature: Feature) -> Bool {
+  0 <= tier < wall.tiers.size
+    and wall.start(tier) <= feature.top.y
+    and feature.bottom.y < wall.end(tier)
+    and any placed in wall.tiers[tier].strip.pictures {
+      placed.x <= wall.left + feature.left.x and wall.left + feature.right.x < placed.right()
+    }
+}
+
+proof fn extent_decides(
+  wall: Wall,
+  marks: Grid<Bool>,
+  found: Features,
+  source: Int,
+  point: Point,
+  feature: Feature,
+) {
+  require describes(found, marks), found.at(point.x, point.y) == feature
+  claim picture_holds(wall, marks, source, point) == fits(wall, source, feature)
+
+  prove is_extent(found.numbers, number_at(found.numbers, point), feature)
+  prove is_linked(marks, point, feature.left) and is_linked(marks, point, feature.right)
+  prove is_linked(marks, point, feature.top) and is_linked(marks, point, feature.bottom)
+}
+
+proof fn holds_is_exact(wall: Wall, marks: Grid<Bool>, found: Features, tier: Int, point: Point) {
+  require describes(found, marks), 0 <= tier < wall.tiers.size
+  claim is_held(wall, marks, tier, point)
+    == (found.at(point.x, point.y) is some(feature) and spans(wall, tier, feature))
+
+  if found.at(point.x, point.y) is some(feature) {
+    prove every source in 0..wall.picture_count() {
+      picture_holds(wall, marks, source, point) == fits(wall, source, feature)
+    } by {
+      extent_decides(wall, marks, found, source, point, feature)
+    }
+
+    prove is_extent(found.numbers, number_at(found.numbers, point), feature)
+    prove surrounds(feature, point)
+    prove every index, placed in wall.tiers[tier].strip.pictures {
+      source = wall.tiers[tier].first + index
+      wall.tier_of_picture[source] == tier
+        and fits(wall, source, feature)
+          == (wall.start(tier) <= feature.top.y
+            and feature.bottom.y < wall.end(tier)
+            and placed.x <= wall.left + feature.left.x
+            and wall.left + feature.right.x < placed.right())
+    }
+  }
+}
+
+// Whether testing a feature's furthest pixels tells just which tiers hold it.
+spec fn is_exact(wall: Wall, marks: Grid<Bool>, found: Features) -> Bool {
+  marks.width == wall.width and marks.height == wall.height and every tier in 0..wall.tiers.size {
+    every point: Point {
+      is_held(wall, marks, tier, point)
+        == (found.at(point.x, point.y) is some(feature) and spans(wall, tier, feature))
+    }
+  }
+}
+
+proof fn found_is_exact(wall: Wall, marks: Grid<Bool>, found: Features) {
+  require describes(found, marks), marks.width == wall.width, marks.height == wall.height
+  claim is_exact(wall, marks, found)
+
+  prove every tier in 0..wall.tiers.size {
+    every point: Point {
+      is_held(wall, marks, tier, point)
+        == (found.at(point.x, point.y) is some(feature) and spans(wall, tier, feature))
+    }
+  } by {
+    holds_is_exact(wall, marks, found, tier, point)
+  }
+}
+
+// Whether a strip's marks are just the features that its tier holds.
+spec fn is_held_marks(wall: Wall, marks: Grid<Bool>, tier: Int, held: Grid<Bool>) -> Bool {
+  0 <= tier < wall.tiers.size
+    and held.width == wall.tiers[tier].strip.width
+    and held.height == wall.tiers[tier].strip.height
+    and every y in 0..held.height {
+      every x in 0..held.width {
+        held.at(x, y) == is_held(wall, marks, tier, Point {
+          x: x - wall.dropped(tier),
+          y: wall.start(tier) + y,
+        })
+      }
+    }
+}
+
+// Whether a layer is a strip's map, cut down to the mosaic's columns and counted across the wall.
+spec fn is_cropped(wall: Wall, tier: Int, whole: Sources, layer: Sources) -> Bool {
+  0 <= tier < wall.tiers.size
+    and whole.width == wall.tiers[tier].strip.width
+    and whole.height == wall.tiers[tier].strip.height
+    and layer.width == wall.width
+    and layer.height == whole.height
+    and every y in 0..layer.height {
+      every x in 0..layer.width {
+        layer.at(x, y) == wall.tiers[tier].first + whole.at(wall.dropped(tier) + x, y)
+      }
+    }
+}
+
+proof fn strip_makes_layer(
+  wall: Wall,
+  marks: Grid<Bool>,
+  tier: Int,
+  held: Grid<Bool>,
+  whole: Sources,
+  layer: Sources,
+) {
+  require marks.width == wall.width, marks.height == wall.height
+  require is_held_marks(wall, marks, tier, held), is_cropped(wall, tier, whole, layer)
+  require mosaic.is_allowed(wall.tiers[tier].strip, held, whole)
+  claim is_layer(wall, marks, tier, layer)
+
+  (dropped, start) = (wall.dropped(tier), wall.start(tier))
+  prove every row in 0..layer.height {
+    every x in 0..layer.width {
+      covers(wall, layer.at(x, row), x, start + row)
+        and wall.tier_of_picture[layer.at(x, row)] == tier
+    }
+  } by {
+    prove mosaic.covers(wall.tiers[tier].strip, whole.at(dropped + x, row), dropped + x)
+    prove wall.tier_of_picture[layer.at(x, row)] == tier
+  }
+
+  prove every one: Point {
+    every other: Point {
+      if is_held(wall, marks, tier, one)
+          and touch(one.x, one.y, other.x, other.y)
+          and is_marked(marks, other) {
+        source_at(layer, start, one) == source_at(layer, start, other)
+      }
+    }
+  } by {
+    held_spreads(wall, marks, tier, one, other)
+    held_is_inside(wall, marks, tier, one)
+    held_is_inside(wall, marks, tier, other)
+    prove held.at(dropped + one.x, one.y - start) and held.at(dropped + other.x, other.y - start)
+    prove whole.at(dropped + one.x, one.y - start) == whole.at(dropped + other.x, other.y - start)
+  }
+}
+
+// Whether a map has the first tier's layer in that tier's rows.
+spec fn starts_with(wall: Wall, layer: Sources, sources: Sources) -> Bool {
+  sources.width == wall.width
+    and sources.height == wall.height
+    and layer.width == wall.width
+    and layer.height == wall.end(0)
+    and every y in 0..layer.height {
+      every x in 0..layer.width { sources.at(x, y) == layer.at(x, y) }
+    }
+}
+
+proof fn first_layer_is_whole(wall: Wall, marks: Grid<Bool>, layer: Sources, sources: Sources) {
+  require marks.width == wall.width, marks.height == wall.height
+  require is_layer(wall, marks, 0, layer), starts_with(wall, layer, sources)
+  claim is_drawn_from(wall, 1, sources) and keeps_held_whole(wall, marks, 1, sources)
+
+  prove every one: Point {
+    every other: Point {
+      if is_held_above(wall, marks, 1, one)
+          and touch(one.x, one.y, other.x, other.y)
+          and is_marked(marks, other) {
+        source_at(sources, 0, one) == source_at(sources, 0, other)
+      }
+    }
+  } by {
+    held_above_spreads(wall, marks, 1, one, other)
+    prove source_at(layer, 0, one) == source_at(layer, 0, other)
+  }
+}
+
+// Whether a stage paints a right layer over a right mosaic, along some seam of the right overlap.
+spec fn is_set_up(wall: Wall, marks: Grid<Bool>, tier: Int, layer: Sources, stage: Stage) -> Bool {
+  marks.width == wall.width
+    and marks.height == wall.height
+    and is_layer(wall, marks, tier, layer)
+    and is_drawn_from(wall, tier, stage.before)
+    and keeps_held_whole(wall, marks, tier, stage.before)
+    and is_protected(wall, marks, tier, stage.overlap)
+    and is_painted(stage.before, stage.new_seam, wall.start(tier), layer, stage.after)
+}
+
+proof fn pair_stays_whole(
+  wall: Wall,
+  marks: Grid<Bool>,
+  tier: Int,
+  layer: Sources,
+  stage: Stage,
+  one: Point,
+  other: Point,
+) {
+  require is_set_up(wall, marks, tier, layer, stage), legal(stage.overlap, stage.new_seam)
+  require is_held_above(wall, marks, tier + 1, one),
+    touch(one.x, one.y, other.x, other.y),
+    is_marked(marks, other)
+  claim source_at(stage.after, 0, one) == source_at(stage.after, 0, other)
+
+  (start, end) = (wall.start(tier), wall.end(tier - 1))
+  (row, other_row) = (one.y - start + 1, other.y - start + 1)
+  held_above_spreads(wall, marks, tier + 1, one, other)
+  (is_above, is_below) = (is_held_above(wall, marks, tier, one), is_held(wall, marks, tier, one))
+  if is_above {
+    held_above_spreads(wall, marks, tier, one, other)
+    prove source_at(stage.before, 0, one) == source_at(stage.before, 0, other)
+  }
+
+  if is_held_above(wall, marks, tier, other) { held_above_spreads(wall, marks, tier, other, one) }
+  if is_held(wall, marks, tier, other) { held_spreads(wall, marks, tier, other, one) }
+  if is_below {
+    held_spreads(wall, marks, tier, one, other)
+    held_is_inside(wall, marks, tier, one)
+    held_is_inside(wall, marks, tier, other)
+    prove source_at(layer, start, one) == source_at(layer, start, other)
+  }
+
+  if is_above and is_below {
+    prove stage.overlap.at(row, one.x).is_marked and stage.overlap.at(other_row, other.x).is_marked
+    prove stage.new_seam.at(row, one.x) == stage.new_seam.at(other_row, other.x)
+  } else {
+    side = if is_above { Side.left } else { Side.right }
+    if start <= one.y <= end {
+      prove stage.overlap.at(row, one.x).pin == side
+      prove stage.new_seam.at(row, one.x) == side
+    }
+
+    if start <= other.y <= end {
+      prove stage.overlap.at(other_row, other.x).pin == side
+      prove stage.new_seam.at(other_row, other.x) == side
+    }
+  }
+}
+
+proof fn join_stays_whole(wall: Wall, marks: Grid<Bool>, tier: Int, layer: Sources, stage: Stage) {
+  require is_set_up(wall, marks, tier, layer, stage), legal(stage.overlap, stage.new_seam)
+  claim is_drawn_from(wall, tier + 1, stage.after)
+  claim keeps_held_whole(wall, marks, tier + 1, stage.after)
+
+  prove every one: Point {
+    every other: Point {
+      if is_held_above(wall, marks, tier + 1, one)
+          and touch(one.x, one.y, other.x, other.y)
+          and is_marked(marks, other) {
+        source_at(stage.after, 0, one) == source_at(stage.after, 0, other)
+      }
+    }
+  } by {
+    pair_stays_whole(wall, marks, tier, layer, stage, one, other)
+  }
+}
+
+proof fn all_are_whole(wall: Wall, marks: Grid<Bool>, found: Features, sources: Sources) {
+  require describes(found, marks), is_exact(wall, marks, found)
+  require sources.width == wall.width, sources.height == wall.height
+  require every feature in found.all {
+    any tier in 0..wall.tiers.size { spans(wall, tier, feature) }
+  }
+
+  require keeps_held_whole(wall, marks, wall.tiers.size, sources)
+  claim keeps_features_whole(marks, sources, wall.width)
+
+  prove every y in 0..wall.height {
+    every x in 0..wall.width {
+      every other_y in 0..wall.height {
+        every other_x in 0..wall.width {
+          if touch(x, y, other_x, other_y) and marks.at(x, y) and marks.at(other_x, other_y) {
+            sources.at(x, y) == sources.at(other_x, other_y)
+          }
+        }
+      }
+    }
+  } by {
+    (one, other) = (Point { x, y }, Point { x: other_x, y: other_y })
+    prove number_at(found.numbers, one) > 0
+    prove is_held_above(wall, marks, wall.tiers.size, one)
+    prove source_at(sources, 0, one) == source_at(sources, 0, other)
+  }
+}
+
+proof fn no_tier_holds(wall: Wall, marks: Grid<Bool>, found: Features, index: Int) {
+  require describes(found, marks), is_exact(wall, marks, found), 0 <= index < found.all.size
+  require every tier in 0..wall.tiers.size { not spans(wall, tier, found.all[index]) }
+  claim is_unheld(wall, marks, found.all[index].top)
+
+  point = found.all[index].top
+  prove number_at(found.numbers, point) == index + 1
+  prove every tier in 0..wall.tiers.size { not is_held(wall, marks, tier, point) }
+  prove every source in 0..wall.picture_count() {
+    not picture_holds(wall, marks, source, point)
+  } by {
+    prove not is_held(wall, marks, wall.tier_of_picture[source], point)
+  }
+}
+
+proof fn blocked_is_unheld(wall: Wall, marks: Grid<Bool>, refusal: mosaic.Refusal) {
+  require wall.tiers.size == 1
+  require any chain: Chain {
+    mosaic.blocks(wall.tiers[0].strip, marks, chain.points, refusal)
+  }
+
+  claim is_unheld(wall, marks, refusal.at)
+
+  strip = wall.tiers[0].strip
+  prove every chain: Chain {
+    every source in 0..wall.picture_count() {
+      if mosaic.blocks(strip, marks, chain.points, refusal) {
+        not picture_holds(wall, marks, source, refusal.at)
+      }
+    }
+  } by {
+    links_itself(marks, refusal.at)
+    link_follows(marks, refusal.at, chain.points, chain.points.size - 1, 0)
+    mosaic.no_picture_holds(strip, marks, chain.points, refusal, source)
+  }
+}
