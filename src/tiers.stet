@@ -6,21 +6,29 @@ part tier_rules, proofs/tiers
 
 import ./cut { minimum_cut }
 import ./features {
-  Feature, Features, describes, is_extent, is_linked, is_marked, link_follows, link_grows,
+  Feature, Features, describes, is_extent, is_linked, is_marked, leads, link_follows, link_grows,
   links_itself, links_meet, number_at, surrounds,
 }
 import ./grid { Chain, Grid, Point, touch }
-import ./mosaic { Join, Sources, Stage, compare, is_right_of, keeps_features_whole }
+import ./mosaic {
+  Join, Sources, Stage, compare, is_join, is_reported, is_right_of, keeps_features_whole, leads_to,
+}
 import ./old_search
 import ./overlap { Cell, Overlap, Seam, Side, legal }
 import ./picture { Picture, Pixel }
 import ./wall { Wall }
+
+// What went into joining one tier's pictures, which only proofs keep. `held` and `sources` have
+// the tier's full width, and `layer` is the part that's joined to the other tiers.
+pub spec data StripWork { held: Grid<Bool>, stages: List<Stage>, sources: Sources, layer: Sources }
 
 pub data Joined {
   picture: Picture,
   sources: Sources,
   picture_joins: List<List<Join>>,  // for each tier
   tier_joins: List<Join>,
+  strips: ProofOnly<List<StripWork>>,
+  stages: ProofOnly<List<Stage>>,
 }
 
 // No picture holds the feature at this pixel. If there's one tier, `index` is the picture that
@@ -29,7 +37,7 @@ pub data Refusal { at: Point, index: Int? }
 
 // One tier's pictures, joined. The map has the tier's rows and the mosaic's columns, and counts
 // pictures across the whole wall.
-data Layer { sources: Sources, joins: List<Join> }
+data Layer { sources: Sources, joins: List<Join>, work: ProofOnly<StripWork> }
 
 // `marks` is true at each pixel of the mosaic that's part of a protected feature.
 pub fn assemble(wall: Wall, marks: Grid<Bool>) -> Joined {
@@ -40,6 +48,14 @@ pub fn assemble(wall: Wall, marks: Grid<Bool>) -> Joined {
 
   claim if succeeds { keeps_features_whole(marks, result.sources, wall.width) }
   claim if fails refusal { is_unheld(wall, marks, refusal.at) }
+  claim if succeeds {
+    are_no_worse(result.tier_joins) and every joins in result.picture_joins { are_no_worse(joins) }
+  }
+
+  claim if succeeds { is_accounted_for(wall, marks, result) }
+  claim if succeeds {
+    are_old_seams(result.stages) and every work in result.strips { are_old_seams(work.stages) }
+  }
 
   if wall.tiers.size == 1 { assemble_strip(wall, marks) } else { assemble_tiers(wall, marks) }
 }
@@ -54,17 +70,36 @@ fn assemble_strip(wall: Wall, marks: Grid<Bool>) -> Joined {
 
   claim if succeeds { keeps_features_whole(marks, result.sources, wall.width) }
   claim if fails refusal { is_unheld(wall, marks, refusal.at) }
+  claim if succeeds {
+    are_no_worse(result.tier_joins) and every joins in result.picture_joins { are_no_worse(joins) }
+  }
+
+  claim if succeeds { is_accounted_for(wall, marks, result) }
+  claim if succeeds {
+    are_old_seams(result.stages) and every work in result.strips { are_old_seams(work.stages) }
+  }
 
   made = mosaic.assemble(wall.tiers[0].strip, marks) catch refusal {
     proof blocked_is_unheld(wall, marks, refusal)
     fail Refusal { at: refusal.at, index: refusal.index }
   }
 
+  proof lone_tier_holds(wall, marks, made.sources)
+  spec work = StripWork {
+    held: marks,
+    stages: made.stages,
+    sources: made.sources,
+    layer: made.sources,
+  }
+
+  prove is_strip_work(wall, marks, 0, work, made.joins)
   Joined {
     picture: take made.picture,
     sources: take made.sources,
     picture_joins: [take made.joins],
     tier_joins: [],
+    strips: proof_only([work]),
+    stages: proof_only([]),
   }
 }
 
@@ -76,6 +111,14 @@ fn assemble_tiers(wall: Wall, marks: Grid<Bool>) -> Joined {
 
   claim if succeeds { keeps_features_whole(marks, result.sources, wall.width) }
   claim if fails refusal { is_unheld(wall, marks, refusal.at) }
+  claim if succeeds {
+    are_no_worse(result.tier_joins) and every joins in result.picture_joins { are_no_worse(joins) }
+  }
+
+  claim if succeeds { is_accounted_for(wall, marks, result) }
+  claim if succeeds {
+    are_old_seams(result.stages) and every work in result.strips { are_old_seams(work.stages) }
+  }
 
   found = features.find(marks)
   proof found_is_exact(wall, marks, found)
@@ -92,18 +135,47 @@ fn assemble_tiers(wall: Wall, marks: Grid<Bool>) -> Joined {
   })
 
   proof first_layer_is_whole(wall, marks, top.sources, sources)
+  var strips: ProofOnly<List<StripWork>> = proof_only([top.work])
+  var stages: ProofOnly<List<Stage>> = proof_only([])
   var picture_joins: List<List<Join>> = [top.joins], tier_joins = List<Join>()
   for tier in 1..wall.tiers.size {
     invariant is_drawn_from(wall, tier, sources) and keeps_held_whole(wall, marks, tier, sources)
+    invariant picture_joins.size == tier
+      and strips.size == tier
+      and tier_joins.size == tier - 1
+      and stages.size == tier - 1
+    invariant every i, work in strips { is_strip_work(wall, marks, i, work, picture_joins[i]) }
+    invariant every i, stage in stages {
+      is_tier_join(wall, marks, i + 1, strips[i + 1].layer, stage, tier_joins[i])
+    }
+
+    invariant starts_with(
+      wall,
+      strips[0].layer,
+      if stages.size > 0 { stages[0].before } else { sources },
+    )
+    invariant leads_to(stages, sources)
+    invariant are_no_worse(tier_joins) and every joins in picture_joins { are_no_worse(joins) }
+    invariant are_old_seams(stages) and every work in strips { are_old_seams(work.stages) }
 
     layer = join_pictures(wall, proof_only(marks), found, tier)
+    (done, stage) = join_tier(wall, proof_only(marks), found, tier, layer.sources, edit sources)
+    tier_joins.push(done)
+    strips = proof_only(strips + [layer.work])
+    stages = proof_only(stages + [stage])
     picture_joins.push(layer.joins)
-    tier_joins.push(join_tier(wall, proof_only(marks), found, tier, layer.sources, edit sources))
   }
 
   proof all_are_whole(wall, marks, found, sources)
   pixels = Grid.filled_by(wall.width, wall.height, (x, y) => wall.pixel(sources.at(x, y), x, y))
-  Joined { picture: Picture { format: wall.format, pixels }, sources, picture_joins, tier_joins }
+  Joined {
+    picture: Picture { format: wall.format, pixels },
+    sources,
+    picture_joins,
+    tier_joins,
+    strips,
+    stages,
+  }
 }
 
 // Whether a feature lies wholly within a tier's rows, and the columns of one of its pictures.
@@ -134,6 +206,9 @@ fn join_pictures(wall: Wall, marks: ProofOnly<Grid<Bool>>, found: Features, tier
   require 0 <= tier < wall.tiers.size
   proved require is_exact(wall, marks, found)
   claim is_layer(wall, marks, tier, result.sources)
+  claim is_strip_work(wall, marks, tier, result.work, result.joins)
+    and identical(result.work.layer, result.sources)
+  claim are_no_worse(result.joins) and are_old_seams(result.work.stages)
 
   strip = wall.tiers[tier].strip
   (dropped, start) = (wall.dropped(tier), wall.start(tier))
@@ -150,7 +225,8 @@ fn join_pictures(wall: Wall, marks: ProofOnly<Grid<Bool>>, found: Features, tier
   })
 
   proof strip_makes_layer(wall, marks, tier, held, made.sources, sources)
-  Layer { sources, joins: made.joins }
+  spec work = StripWork { held, stages: made.stages, sources: made.sources, layer: sources }
+  Layer { sources, joins: made.joins, work: proof_only(work) }
 }
 
 // Adds a tier, whose map is `layer`, to a mosaic of those above it.
@@ -161,11 +237,15 @@ fn join_tier(
   tier: Int,
   layer: Sources,
   edit sources: Sources,
-) -> Join {
+) -> (Join, ProofOnly<Stage>) {
   require 1 <= tier < wall.tiers.size
   proved require is_exact(wall, marks, found), is_layer(wall, marks, tier, layer)
   proved require is_drawn_from(wall, tier, sources), keeps_held_whole(wall, marks, tier, sources)
   claim is_drawn_from(wall, tier + 1, sources) and keeps_held_whole(wall, marks, tier + 1, sources)
+  claim identical(result.1.before, old sources) and identical(result.1.after, sources)
+  claim is_tier_join(wall, marks, tier, layer, result.1, result.0)
+  claim if result.0.is_old_legal { result.0.new_cost <= result.0.old_cost }
+  claim old_search.is_old_seam(result.1.overlap, result.1.old_seam)
 
   spec before = sources
   overlap = overlap_with(wall, marks, found, tier, layer, sources)
@@ -177,7 +257,7 @@ fn join_tier(
   old_seam = old_search.downward_seam(overlap)
   spec stage = Stage { before, overlap, old_seam, new_seam: seam, after: sources }
   proof join_stays_whole(wall, marks, tier, layer, stage)
-  compare(overlap, old_seam, seam)
+  (compare(overlap, old_seam, seam), proof_only(stage))
 }
 
 // Scores a tier against the mosaic so far, in the rows that both cover.
@@ -191,7 +271,10 @@ fn overlap_with(
 ) -> Overlap {
   require 1 <= tier < wall.tiers.size
   proved require is_exact(wall, marks, found)
+  require sources.width == wall.width, sources.height == wall.height
+  require layer.width == wall.width, layer.height == wall.end(tier) - wall.start(tier)
   claim is_protected(wall, marks, tier, result)
+  claim is_scored(wall, tier, sources, layer, result)
 
   start = wall.start(tier)
   depth = wall.end(tier - 1) - start

@@ -58,51 +58,6 @@ spec fn keeps_held_whole(wall: Wall, marks: Grid<Bool>, count: Int, sources: Sou
   }
 }
 
-// Whether a cell is marked just if either side holds the feature at a point, and is pinned just if
-// only one does, to that side.
-spec fn protects(wall: Wall, marks: Grid<Bool>, tier: Int, point: Point, cell: Cell) -> Bool {
-  (is_above, is_below) =
-    (is_held_above(wall, marks, tier, point), is_held(wall, marks, tier, point))
-  cell.is_marked == (is_above or is_below)
-    and (cell.pin == :left) == (is_above and not is_below)
-    and (cell.pin == :right) == (is_below and not is_above)
-}
-
-// Whether that's so of every cell in a turned overlap.
-spec fn is_protected(wall: Wall, marks: Grid<Bool>, tier: Int, overlap: Overlap) -> Bool {
-  1 <= tier < wall.tiers.size
-    and overlap.width == wall.end(tier - 1) - wall.start(tier) + 2
-    and overlap.height == wall.width
-    and every x in 0..overlap.height {
-      every row in 0..overlap.width {
-        protects(wall, marks, tier, Point { x, y: wall.start(tier) - 1 + row }, overlap.at(row, x))
-      }
-    }
-}
-
-// Whether a map has a layer's pixels below a turned seam, and is otherwise as it was.
-spec fn is_painted(
-  before: Sources,
-  seam: Seam,
-  start: Int,
-  layer: Sources,
-  after: Sources,
-) -> Bool {
-  after.width == before.width
-    and after.height == before.height
-    and layer.width == before.width
-    and seam.height == before.width
-    and 0 <= start
-    and every y in 0..after.height {
-      every x in 0..after.width {
-        row = y - start
-        is_taken =
-          0 <= row < layer.height and (row + 1 >= seam.width or seam.at(row + 1, x) == :right)
-        after.at(x, y) == if is_taken { layer.at(x, row) } else { before.at(x, y) }
-      }
-    }
-}
-
 // A tier ends no higher than any before it.
 proof fn tiers_descend(wall: Wall, earlier: Int, later: Int) {
   require 0 <= earlier <= later < wall.tiers.size
@@ -242,35 +197,6 @@ proof fn found_is_exact(wall: Wall, marks: Grid<Bool>, found: Features) {
   }
 }
 
-// Whether a strip's marks are just the features that its tier holds.
-spec fn is_held_marks(wall: Wall, marks: Grid<Bool>, tier: Int, held: Grid<Bool>) -> Bool {
-  0 <= tier < wall.tiers.size
-    and held.width == wall.tiers[tier].strip.width
-    and held.height == wall.tiers[tier].strip.height
-    and every y in 0..held.height {
-      every x in 0..held.width {
-        held.at(x, y) == is_held(wall, marks, tier, Point {
-          x: x - wall.dropped(tier),
-          y: wall.start(tier) + y,
-        })
-      }
-    }
-}
-
-// Whether a layer is a strip's map, cut down to the mosaic's columns and counted across the wall.
-spec fn is_cropped(wall: Wall, tier: Int, whole: Sources, layer: Sources) -> Bool {
-  0 <= tier < wall.tiers.size
-    and whole.width == wall.tiers[tier].strip.width
-    and whole.height == wall.tiers[tier].strip.height
-    and layer.width == wall.width
-    and layer.height == whole.height
-    and every y in 0..layer.height {
-      every x in 0..layer.width {
-        layer.at(x, y) == wall.tiers[tier].first + whole.at(wall.dropped(tier) + x, y)
-      }
-    }
-}
-
 proof fn strip_makes_layer(
   wall: Wall,
   marks: Grid<Bool>,
@@ -310,17 +236,6 @@ proof fn strip_makes_layer(
     prove held.at(dropped + one.x, one.y - start) and held.at(dropped + other.x, other.y - start)
     prove whole.at(dropped + one.x, one.y - start) == whole.at(dropped + other.x, other.y - start)
   }
-}
-
-// Whether a map has the first tier's layer in that tier's rows.
-spec fn starts_with(wall: Wall, layer: Sources, sources: Sources) -> Bool {
-  sources.width == wall.width
-    and sources.height == wall.height
-    and layer.width == wall.width
-    and layer.height == wall.end(0)
-    and every y in 0..layer.height {
-      every x in 0..layer.width { sources.at(x, y) == layer.at(x, y) }
-    }
 }
 
 proof fn first_layer_is_whole(wall: Wall, marks: Grid<Bool>, layer: Sources, sources: Sources) {
@@ -484,4 +399,40 @@ proof fn blocked_is_unheld(wall: Wall, marks: Grid<Bool>, refusal: mosaic.Refusa
     link_follows(marks, refusal.at, chain.points, chain.points.size - 1, 0)
     mosaic.no_picture_holds(strip, marks, chain.points, refusal, source)
   }
+}
+
+// A lone tier that keeps every feature whole holds them all.
+proof fn lone_tier_holds(wall: Wall, marks: Grid<Bool>, sources: Sources) {
+  require wall.tiers.size == 1, marks.width == wall.width, marks.height == wall.height
+  require mosaic.is_allowed(wall.tiers[0].strip, marks, sources)
+  claim is_held_marks(wall, marks, 0, marks)
+
+  prove wall.dropped(0) == 0 and wall.start(0) == 0
+  prove every y in 0..marks.height {
+    every x in 0..marks.width { marks.at(x, y) == is_held(wall, marks, 0, Point { x, y }) }
+  } by {
+    if marks.at(x, y) { source_holds(wall, marks, sources, Point { x, y }) }
+  }
+}
+
+proof fn source_holds(wall: Wall, marks: Grid<Bool>, sources: Sources, point: Point) {
+  require wall.tiers.size == 1,
+    mosaic.is_allowed(wall.tiers[0].strip, marks, sources),
+    is_marked(marks, point)
+  claim is_held(wall, marks, 0, point)
+
+  source = sources.at(point.x, point.y)
+  prove every other: Point {
+    every chain: Chain {
+      if leads(marks, chain.points, point, other) { covers(wall, source, other.x, other.y) }
+    }
+  } by {
+    mosaic.a_feature_has_one_source(marks, sources, chain.points)
+    prove sources.at(other.x, other.y) == source
+    prove mosaic.covers(wall.tiers[0].strip, source, other.x)
+  }
+
+  prove picture_holds(wall, marks, source, point)
+  prove mosaic.covers(wall.tiers[0].strip, source, point.x)
+  prove wall.tier_of_picture[source] == 0
 }
