@@ -11,6 +11,8 @@ pub data Features { numbers: Grid<u32>, all: List<Feature> }
 
 // The feature that a place is part of. The place may be outside the marks.
 pub fn Features.at(self, x: Int, y: Int) -> Feature? {
+  claim result == feature_at(self, Point { x, y })
+
   if @numbers.has(x, y) and @numbers.at(x, y) > 0 { @all[@numbers.at(x, y) - 1] } else { none }
 }
 
@@ -36,6 +38,11 @@ pub spec fn is_linked(marks: Grid<Bool>, from: Point, to: Point) -> Bool {
 
 pub spec fn number_at(numbers: Grid<u32>, point: Point) -> Int {
   if numbers.has(point.x, point.y) { numbers.at(point.x, point.y) } else { 0 }
+}
+
+pub spec fn feature_at(found: Features, point: Point) -> Feature? {
+  number = number_at(found.numbers, point)
+  if 1 <= number <= found.all.size { found.all[number - 1] } else { none }
 }
 
 pub spec fn surrounds(feature: Feature, point: Point) -> Bool {

@@ -2,14 +2,14 @@
 //
 // An overlap between tiers is turned on its side. Its columns are the mosaic's rows, its left is
 // the mosaic so far, and its right is the new tier.
-part tier_rules, proofs/tiers
+part tier_rules, proofs/tiers, proofs/legal_tiers
 
 import ./cut { minimum_cut }
 import ./features {
-  Feature, Features, describes, is_extent, is_linked, is_marked, leads, link_follows, link_grows,
-  links_itself, links_meet, number_at, surrounds,
+  Feature, Features, describes, feature_at, is_extent, is_linked, is_marked, leads, link_follows,
+  link_grows, links_itself, links_meet, number_at, surrounds,
 }
-import ./grid { Chain, Grid, Point, touch }
+import ./grid { Chain, Grid, Point, is_unbroken, touch }
 import ./mosaic {
   Join, Sources, Stage, compare, is_join, is_reported, is_right_of, keeps_features_whole, leads_to,
 }
@@ -243,6 +243,7 @@ fn join_tier(
   proved require is_drawn_from(wall, tier, sources), keeps_held_whole(wall, marks, tier, sources)
   claim is_drawn_from(wall, tier + 1, sources) and keeps_held_whole(wall, marks, tier + 1, sources)
   claim identical(result.1.before, old sources) and identical(result.1.after, sources)
+  claim is_set_up(wall, marks, tier, layer, result.1)
   claim is_tier_join(wall, marks, tier, layer, result.1, result.0)
   claim if result.0.is_old_legal { result.0.new_cost <= result.0.old_cost }
   claim old_search.is_old_seam(result.1.overlap, result.1.old_seam)

@@ -193,10 +193,20 @@ fn Wall.stacked(take tiers: List<Tier>, take tier_of_picture: List<Size>) -> Wal
 pub fn Wall.picture_count(self) -> Size { @tier_of_picture.size }
 
 // The first row that a tier covers.
-pub fn Wall.start(self, tier: Int) -> Int { @tiers[tier].strip.top - @top }
+pub fn Wall.start(self, tier: Int) -> Int {
+  require 0 <= tier < @tiers.size
+  claim never panics
+
+  @tiers[tier].strip.top - @top
+}
 
 // The row after the last that a tier covers.
-pub fn Wall.end(self, tier: Int) -> Int { @tiers[tier].strip.bottom() - @top }
+pub fn Wall.end(self, tier: Int) -> Int {
+  require 0 <= tier < @tiers.size
+  claim never panics
+
+  @tiers[tier].strip.bottom() - @top
+}
 
 // How many of a tier's columns are to the left of the mosaic.
 pub fn Wall.dropped(self, tier: Int) -> Int { @left - @tiers[tier].strip.left }

@@ -139,7 +139,7 @@ proof fn extent_decides(
   point: Point,
   feature: Feature,
 ) {
-  require describes(found, marks), found.at(point.x, point.y) == feature
+  require describes(found, marks), feature_at(found, point) == feature
   claim picture_holds(wall, marks, source, point) == fits(wall, source, feature)
 
   prove is_extent(found.numbers, number_at(found.numbers, point), feature)
@@ -150,9 +150,9 @@ proof fn extent_decides(
 proof fn holds_is_exact(wall: Wall, marks: Grid<Bool>, found: Features, tier: Int, point: Point) {
   require describes(found, marks), 0 <= tier < wall.tiers.size
   claim is_held(wall, marks, tier, point)
-    == (found.at(point.x, point.y) is some(feature) and spans(wall, tier, feature))
+    == (feature_at(found, point) is some(feature) and spans(wall, tier, feature))
 
-  if found.at(point.x, point.y) is some(feature) {
+  if feature_at(found, point) is some(feature) {
     prove every source in 0..wall.picture_count() {
       picture_holds(wall, marks, source, point) == fits(wall, source, feature)
     } by {
@@ -178,7 +178,7 @@ spec fn is_exact(wall: Wall, marks: Grid<Bool>, found: Features) -> Bool {
   marks.width == wall.width and marks.height == wall.height and every tier in 0..wall.tiers.size {
     every point: Point {
       is_held(wall, marks, tier, point)
-        == (found.at(point.x, point.y) is some(feature) and spans(wall, tier, feature))
+        == (feature_at(found, point) is some(feature) and spans(wall, tier, feature))
     }
   }
 }
@@ -190,7 +190,7 @@ proof fn found_is_exact(wall: Wall, marks: Grid<Bool>, found: Features) {
   prove every tier in 0..wall.tiers.size {
     every point: Point {
       is_held(wall, marks, tier, point)
-        == (found.at(point.x, point.y) is some(feature) and spans(wall, tier, feature))
+        == (feature_at(found, point) is some(feature) and spans(wall, tier, feature))
     }
   } by {
     holds_is_exact(wall, marks, found, tier, point)
