@@ -88,12 +88,8 @@ pub fn find(marks: Grid<Bool>) -> Features {
   var all = List<Feature>()
   for y in 0..marks.height {
     invariant is_sound(marks, numbers, all)
-    invariant every point: Point {
-      if point.y < y and is_marked(marks, point) { number_at(numbers, point) > 0 }
-    }
 
     for x in 0..marks.width {
-      invariant is_sound(marks, numbers, all)
       invariant every point: Point {
         if (point.y < y or (point.y == y and point.x < x)) and is_marked(marks, point) {
           number_at(numbers, point) > 0
@@ -166,13 +162,6 @@ fn number_neighbors(
   claim is_spread_from(marks, numbers, point)
 
   for y in point.y - 1..point.y + 2 {
-    invariant is_step(marks, point, number, old numbers, numbers, old pending, pending)
-    invariant every other: Point {
-      if touch(point.x, point.y, other.x, other.y) and other.y < y and is_marked(marks, other) {
-        number_at(numbers, other) > 0
-      }
-    }
-
     for x in point.x - 1..point.x + 2 {
       invariant is_step(marks, point, number, old numbers, numbers, old pending, pending)
       invariant every other: Point {

@@ -122,9 +122,8 @@ fn assemble_tiers(wall: Wall, marks: Grid<Bool>) -> Joined {
 
   found = features.find(marks)
   proof found_is_exact(wall, marks, found)
-  for index, feature in found.all {
+  for feature in found.all {
     if not any_holds(wall, wall.tiers.size, feature) {
-      proof no_tier_holds(wall, marks, found, index)
       fail Refusal { at: feature.top, index: none }
     }
   }
@@ -139,24 +138,14 @@ fn assemble_tiers(wall: Wall, marks: Grid<Bool>) -> Joined {
   var stages: ProofOnly<List<Stage>> = proof_only([])
   var picture_joins: List<List<Join>> = [top.joins], tier_joins = List<Join>()
   for tier in 1..wall.tiers.size {
+    // The rows so far are from the tiers so far, and the features that those hold are whole.
     invariant is_drawn_from(wall, tier, sources) and keeps_held_whole(wall, marks, tier, sources)
-    invariant picture_joins.size == tier
-      and strips.size == tier
-      and tier_joins.size == tier - 1
-      and stages.size == tier - 1
-    invariant every i, work in strips { is_strip_work(wall, marks, i, work, picture_joins[i]) }
+
+    // Each join so far is right for the map as it was then.
+    invariant stages.size == tier - 1 and strips.size == tier and tier_joins.size == tier - 1
     invariant every i, stage in stages {
       is_tier_join(wall, marks, i + 1, strips[i + 1].layer, stage, tier_joins[i])
     }
-
-    invariant starts_with(
-      wall,
-      strips[0].layer,
-      if stages.size > 0 { stages[0].before } else { sources },
-    )
-    invariant leads_to(stages, sources)
-    invariant are_no_worse(tier_joins) and every joins in picture_joins { are_no_worse(joins) }
-    invariant are_old_seams(stages) and every work in strips { are_old_seams(work.stages) }
 
     layer = join_pictures(wall, proof_only(marks), found, tier)
     (done, stage) = join_tier(wall, proof_only(marks), found, tier, layer.sources, edit sources)
@@ -324,7 +313,6 @@ fn paint(edit sources: Sources, seam: Seam, start: Int, layer: Sources) {
 
   for row in 0..layer.height {
     for x in 0..layer.width {
-      invariant sources.width == old sources.width and sources.height == old sources.height
       invariant every y in 0..sources.height {
         every column in 0..sources.width {
           is_done = start <= y and (y < start + row or (y == start + row and column < x))

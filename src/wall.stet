@@ -137,9 +137,6 @@ pub fn Wall.new(take groups: List<List<Placed>>) -> Wall {
   if count > max_pictures { fail Problem.too_many }
   var tiers = List<Tier>(), tier_of_picture = List<Size>()
   for index, pictures in take groups {
-    invariant has_groups(tiers, (old groups)[..index])
-    invariant every i in 0..index { is_strip((old groups)[i]) }
-    invariant is_numbered(tiers, tier_of_picture)
     invariant tier_of_picture.size == (old groups)[..index].sum(group => group.size)
 
     first = tier_of_picture.size
@@ -167,6 +164,7 @@ fn Wall.stacked(take tiers: List<Tier>, take tier_of_picture: List<Size>) -> Wal
       tiers[i].strip.left <= left and right <= tiers[i].strip.right()
     }
 
+    // So far, the first tier starts highest and the latest ends lowest.
     invariant every i in 0..index {
       tiers[0].strip.top <= tiers[i].strip.top
         and tiers[i].strip.bottom() <= tiers[index - 1].strip.bottom()

@@ -117,10 +117,6 @@ proof fn stays_sound(
   } by {
     links_meet(marks, first, one, other)
   }
-
-  prove are_linked(marks, after)
-  prove is_closed(marks, after)
-  prove every index, earlier in all { is_extent(after, index + 1, earlier) }
 }
 
 proof fn sound_describes(marks: Grid<Bool>, found: Features) {

@@ -88,15 +88,6 @@ spec fn in_transit(flow: Flow, seam: Seam, x: Int, y: Int) -> Int {
     - from_left(flow, seam, x - 1, y + 1, :northeast)
 }
 
-// No link takes more from the left to the right than the seam pays there.
-proof fn link_pays(overlap: Overlap, flow: Flow, seam: Seam, x: Int, y: Int, link: Link) {
-  require flow.width == overlap.width, flow.height == overlap.height
-  require legal(overlap, seam), overlap.has(x, y), fits(overlap, flow, x, y, link)
-  claim from_left(flow, seam, x, y, link)
-      - (if is_left(seam, x, y) { along(flow, x, y, link) } else { 0 })
-    <= if link.is_edge { paid(overlap, seam, x, y, x + link.dx, y + link.dy) } else { 0 }
-}
-
 proof fn cell_pays(overlap: Overlap, flow: Flow, seam: Seam, x: Int, y: Int) {
   require is_checked(overlap, flow, overlap.height), legal(overlap, seam), overlap.has(x, y)
   claim exact_outflow(overlap, flow, x, y)
@@ -105,14 +96,6 @@ proof fn cell_pays(overlap: Overlap, flow: Flow, seam: Seam, x: Int, y: Int) {
       + (from_above(flow, seam, y + 1, x + 1) - from_above(flow, seam, y + 1, x))
       - (from_above(flow, seam, y, x + 1) - from_above(flow, seam, y, x))
       + (in_transit(flow, seam, x + 1, y) - in_transit(flow, seam, x, y))
-
-  prove is_within_capacity(overlap, flow, x, y)
-
-  link_pays(overlap, flow, seam, x, y, :west)
-  link_pays(overlap, flow, seam, x, y, :north)
-  link_pays(overlap, flow, seam, x, y, :northwest)
-  link_pays(overlap, flow, seam, x, y, :northeast)
-  prove fixed_side(overlap, x, y) is none or fixed_side(overlap, x, y) == seam.at(x, y)
 }
 
 proof fn row_pays(overlap: Overlap, flow: Flow, seam: Seam, y: Int, end: Int) {
@@ -148,9 +131,7 @@ proof fn rows_pay(overlap: Overlap, flow: Flow, seam: Seam, end: Int) {
       + from_above(flow, seam, end, overlap.width)
   decreases end
 
-  if end == 0 {
-    nothing_from_outside(flow, seam, 0, overlap.width)
-  } else {
+  if end > 0 {
     rows_pay(overlap, flow, seam, end - 1)
     row_pays(overlap, flow, seam, end - 1, overlap.width)
   }

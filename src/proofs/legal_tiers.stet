@@ -37,7 +37,6 @@ proof fn whole_is_legal(wall: Wall, marks: Grid<Bool>, tier: Int, layer: Sources
       overlap.at(row, x).pin is none or overlap.at(row, x).pin == seam.at(row, x)
     }
   } by {
-    prove protects(wall, marks, tier, Point { x, y: top + row }, overlap.at(row, x))
     if overlap.at(row, x).is_marked { side_holds(wall, marks, tier, layer, stage, row, x) }
   }
 
@@ -56,8 +55,6 @@ proof fn whole_is_legal(wall: Wall, marks: Grid<Bool>, tier: Int, layer: Sources
   } by {
     side_holds(wall, marks, tier, layer, stage, row, x)
     side_holds(wall, marks, tier, layer, stage, other_row, other_x)
-    prove source_at(stage.after, 0, Point { x, y: top + row })
-      == source_at(stage.after, 0, Point { x: other_x, y: top + other_row })
   }
 }
 
@@ -99,9 +96,6 @@ proof fn whole_is_held(wall: Wall, marks: Grid<Bool>, count: Int, sources: Sourc
   claim wall.tier_of_picture.get(source_at(sources, 0, point)) is some(tier)
     and is_held(wall, marks, tier, point)
 
-  prove is_marked(marks, point)
-
-  held_above_spreads(wall, marks, count, point, point)
   source = source_at(sources, 0, point)
   prove every other: Point {
     every chain: Chain {

@@ -143,8 +143,6 @@ proof fn extent_decides(
   claim picture_holds(wall, marks, source, point) == fits(wall, source, feature)
 
   prove is_extent(found.numbers, number_at(found.numbers, point), feature)
-  prove is_linked(marks, point, feature.left) and is_linked(marks, point, feature.right)
-  prove is_linked(marks, point, feature.top) and is_linked(marks, point, feature.bottom)
 }
 
 proof fn holds_is_exact(wall: Wall, marks: Grid<Bool>, found: Features, tier: Int, point: Point) {
@@ -253,7 +251,6 @@ proof fn first_layer_is_whole(wall: Wall, marks: Grid<Bool>, layer: Sources, sou
     }
   } by {
     held_above_spreads(wall, marks, 1, one, other)
-    prove source_at(layer, 0, one) == source_at(layer, 0, other)
   }
 }
 
@@ -295,8 +292,6 @@ proof fn pair_stays_whole(
   if is_held_above(wall, marks, tier, other) { held_above_spreads(wall, marks, tier, other, one) }
   if is_held(wall, marks, tier, other) { held_spreads(wall, marks, tier, other, one) }
   if is_below {
-    held_spreads(wall, marks, tier, one, other)
-    held_is_inside(wall, marks, tier, one)
     held_is_inside(wall, marks, tier, other)
     prove source_at(layer, start, one) == source_at(layer, start, other)
   }
@@ -364,21 +359,6 @@ proof fn all_are_whole(wall: Wall, marks: Grid<Bool>, found: Features, sources: 
   }
 }
 
-proof fn no_tier_holds(wall: Wall, marks: Grid<Bool>, found: Features, index: Int) {
-  require describes(found, marks), is_exact(wall, marks, found), 0 <= index < found.all.size
-  require every tier in 0..wall.tiers.size { not spans(wall, tier, found.all[index]) }
-  claim is_unheld(wall, marks, found.all[index].top)
-
-  point = found.all[index].top
-  prove number_at(found.numbers, point) == index + 1
-  prove every tier in 0..wall.tiers.size { not is_held(wall, marks, tier, point) }
-  prove every source in 0..wall.picture_count() {
-    not picture_holds(wall, marks, source, point)
-  } by {
-    prove not is_held(wall, marks, wall.tier_of_picture[source], point)
-  }
-}
-
 proof fn blocked_is_unheld(wall: Wall, marks: Grid<Bool>, refusal: mosaic.Refusal) {
   require wall.tiers.size == 1
   require any chain: Chain {
@@ -407,7 +387,6 @@ proof fn lone_tier_holds(wall: Wall, marks: Grid<Bool>, sources: Sources) {
   require mosaic.is_allowed(wall.tiers[0].strip, marks, sources)
   claim is_held_marks(wall, marks, 0, marks)
 
-  prove wall.dropped(0) == 0 and wall.start(0) == 0
   prove every y in 0..marks.height {
     every x in 0..marks.width { marks.at(x, y) == is_held(wall, marks, 0, Point { x, y }) }
   } by {
@@ -428,11 +407,8 @@ proof fn source_holds(wall: Wall, marks: Grid<Bool>, sources: Sources, point: Po
     }
   } by {
     mosaic.a_feature_has_one_source(marks, sources, chain.points)
-    prove sources.at(other.x, other.y) == source
     prove mosaic.covers(wall.tiers[0].strip, source, other.x)
   }
 
   prove picture_holds(wall, marks, source, point)
-  prove mosaic.covers(wall.tiers[0].strip, source, point.x)
-  prove wall.tier_of_picture[source] == 0
 }

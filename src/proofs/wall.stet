@@ -1,10 +1,6 @@
 // Why the rules for strips' rectangles are the rules for their pictures.
 part of wall
 
-proof fn follows_is_below(above: Strip, below: Strip) {
-  claim follows(above, below) == is_below(above.pictures, below.pictures)
-}
-
 proof fn stack_is_wall(tiers: [Tier], groups: [List<Placed>]) {
   require has_groups(tiers, groups), 2 <= groups.sum(pictures => pictures.size) <= 65_535
   require every pictures in groups { is_strip(pictures) }
@@ -13,8 +9,6 @@ proof fn stack_is_wall(tiers: [Tier], groups: [List<Placed>]) {
   prove every index in 1..tiers.size {
     follows(tiers[index - 1].strip, tiers[index].strip)
       == is_below(groups[index - 1], groups[index])
-  } by {
-    follows_is_below(tiers[index - 1].strip, tiers[index].strip)
   }
 
   prove every i, one in tiers {
