@@ -47,26 +47,27 @@ Three tiers of four 12-megapixel pictures that overlap by a third take about 30 
 
 ## How sure it is
 **Proved,** whenever a run gets as far as a mosaic or a refusal. No proof says that it gets that far.
-- **Pixels.** Each pixel of the mosaic equals the pixel at the same place on the wall in the picture that the map names. The mosaic has every row that the pictures share, and pictures are accepted just when they make a strip.
-- **Features.** The marks are just the pixels that aren't black in the marks picture. If each seam keeps touching marked pixels together, which is checked (below), then so does the whole mosaic, and every feature has one source. That holds even where three or more pictures overlap.
-- **Refusals.** A strip is refused for a feature only if no way at all of sharing out its pixels would keep the features whole. The refusal has a pixel of a feature that no picture holds.
-- **Costs.** Each join's two costs are those of the seam that it drew on the map and of the seam that the old module returned. Both are measured on the scores that the old module was given, which are those of the new picture against the mosaic so far. The old seam is called legal just when it splits no feature. This is about the map as that join left it, since a later picture can cover part of a seam.
+- **Pixels.** Each pixel of the mosaic equals the pixel at the same place on the wall in the picture that the map names. Each tier has every row that its pictures share, the mosaic has every column that the tiers share, and pictures are accepted just when they make such a wall.
+- **Features.** The marks are just the pixels that aren't black in the marks picture. If each seam is legal, which is checked (below), then every feature has one source in the finished mosaic. That holds even where four pictures meet, or three or more pictures or tiers overlap.
+- **Refusals.** A run is refused for a feature only if no picture holds it, and the refusal has one of that feature's pixels.
+- **Costs.** Each join's two costs, within or between tiers, are those of the seam that it drew on the map and of the seam that the old module returned. Both are measured on the scores that the old module was given, which are those of the new picture or tier against the mosaic so far. This is about the map as that join left it, since a later picture can cover part of a seam.
+- **Legal seams.** Within a tier, a seam is called legal just when it splits no feature that the tier holds. Between tiers, it's called legal just when it leaves whole every feature that's held in the tiers so far, the new one included.
 - **Files.** A raw file's pixels are read unchanged from a run of its bytes. The bytes that are made for a picture are its header and then its pixels in order, and the map's picture has each source's number from 1.
 - **Saving.** Besides reading files, the program only asks Stet's library to save one folder, and never lets that replace another. It passes its saving code the mosaic of the pictures and marks that it read.
 
-**Checked on every join.** The search and the C module aren't proved, so the program checks their answers, and stops without saving if one is wrong. It's proved that a new seam which passes:
-- splits no feature;
+**Checked on every join.** The searches and the C module aren't proved, so the program checks their answers, and stops without saving if one is wrong. It's proved that a new seam which passes:
+- is legal;
 - costs no more than any other legal seam of any shape, and so no more than a legal old seam.
 
 Each of the C module's scores is checked to be the difference in brightness, and its own cost for its seam is checked against the measure that's used for the new one.
 
 **Only tested:**
-- That the search always finds a seam that passes those checks. It's compared with trying every seam, and with a textbook maximum flow.
-- That the C module's seam is the cheapest downward one.
-- Reading the command line, and giving each file its position or its role as the marks.
+- That there's always a legal seam once every feature is held, and that the searches find one that passes those checks. They're compared with trying every seam, and with a textbook maximum flow.
+- That the C module's seam is the cheapest downward one, or between tiers, the cheapest from left to right.
+- Reading the command line, and giving each file its position and tier, or its role as the marks.
 - That what's read from each file is handed on unchanged. So the proofs cover the steps from a photograph's file to the mosaic's, but not every link between them.
 - Reading a file's header, and so where its pixels start, refusing a file in which that's unclear, and reading plain (P2, P3) files.
-- That each saved file gets the right contents, for up to 65,535 pictures, and the text of the costs and of a refusal.
+- That each saved file gets the right contents, for up to 65,535 pictures, and the text of the costs, of the mosaic's size and place, and of every message.
 - That Stet's library then overwrites nothing, and that the output folder appears whole or not at all, through kills, power cuts and a second run at the same time.
 
-`stet prove --list-claims` lists the claims themselves. The main ones are on `assemble` in src/mosaic.stet, and their terms are defined in src/mosaic_rules.stet.
+`stet prove --list-claims` lists the claims themselves. The main ones are on `assemble` in src/tiers.stet for the whole wall, and in src/mosaic.stet for one tier. Their terms are defined in src/tier_rules.stet and src/mosaic_rules.stet.
