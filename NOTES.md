@@ -2,6 +2,7 @@
 
 ## Open questions about the spec
 These were decided here. The owner may want another answer.
+- **How should a fault that runs down through several tiers be marked?** No picture holds all of it, so painting it as one feature is refused, as the ticket says. Painted in pieces, it can be crossed by a seam in the gaps, and may show a small step there.
 - **Which way is the old module turned between tiers?** The mosaic so far is its left picture, and the mosaic's left edge is its top. That only matters where old seams tie: then it decides which one is reported, and so perhaps whether that one is legal.
 - **May a seam between tiers leave an island?** Yes, since it may have any shape. A feature that only one side holds can end up ringed by the other side's pixels, where that's cheapest.
 

@@ -43,7 +43,7 @@ The exit code is 1 if a join is refused because no picture holds all of a featur
 
 Two 24-megapixel pictures that overlap by a third take about 4 seconds and 1 GB of memory. Ten take about 30 seconds and 4.5 GB.
 
-Three tiers of four 12-megapixel pictures that overlap by a third take about 30 seconds and 2.5 GB. A join of tiers takes a slower search if the cheapest seam would give a feature to a side that doesn't hold it. On pictures of pure noise, each such join adds about 45 seconds, and the run takes 3 GB. slow/deep_wall.sh runs that case.
+Three tiers of four 12-megapixel pictures that overlap by a third take about 25 seconds and 2.5 GB. A join of tiers takes a slower search if the cheapest seam would give a feature to a side that doesn't hold it. On pictures of pure noise, each such join adds 30 to 45 seconds, and the run takes 3 GB. slow/deep_wall.sh runs that case.
 
 ## How sure it is
 **Proved,** whenever a run gets as far as a mosaic or a refusal. No proof says that it gets that far.
