@@ -2,9 +2,7 @@
 
 ## Open questions about the spec
 These were decided here. The owner may want another answer.
-- **How should a fault that runs down through several tiers be marked?** No picture holds all of it, so painting it as one feature is refused, as the ticket says. Painted in pieces, it can be crossed by a seam in the gaps, and may show a small step there.
-- **Which way is the old module turned between tiers?** The mosaic so far is its left picture, and the mosaic's left edge is its top. That only matters where old seams tie: then it decides which one is reported, and so perhaps whether that one is legal.
-- **May a seam between tiers leave an island?** Yes, since it may have any shape. A feature that only one side holds can end up ringed by the other side's pixels, where that's cheapest.
+- **What should `--replace` do with a folder that holds other files too,** such as photographs, marks, notes or a Mac's .DS_Store? It gives exit code 3, names one, and changes nothing. Only swapping the whole folder keeps rules 6 and 8 whatever fails, and that would delete them. So keep the marks beside the folder, and not in it.
 
 ## Rules that must always hold
 1. Every pixel of the mosaic is copied unchanged from one picture, from the same place on the wall.
@@ -13,12 +11,17 @@ These were decided here. The owner may want another answer.
 4. A run is refused for a feature only if no picture holds it, within the picture's columns and its tier's rows.
 5. No new seam, within or between tiers, costs more than a legal old seam.
 6. A run never damages my photographs, and never leaves a mosaic beside another run's map.
+7. After a run that succeeds, the mosaic, the map and the costs are just those that the same command would save in a new folder.
+8. A run that's refused, is given wrong input or can't save leaves the earlier result as it was.
 
 ## Other rules that a user would notice
 - A tier has only the rows that its pictures share, and may be one picture. Its rows have to start and end lower than those of the tier before, and share at least one row with them.
 - The mosaic runs from the first tier's top row to the last tier's bottom row, in the columns that all tiers share. There has to be at least one. Every run that succeeds ends by giving the mosaic's size and place.
 - Each tier is joined first, at its full width. It protects the features that one of its own pictures holds, and ignores the others, also in calling an old seam legal.
 - Then each tier is joined to the mosaic so far, from the top down, in the mosaic's columns. That seam is legal if it leaves whole every feature that's held in the tiers so far, the new one included.
+- A fault that runs down through several tiers is painted in pieces, since no picture holds all of it. A seam can cross it in the gaps.
+- A seam between tiers may leave an island: a feature that only one side holds can end up ringed by the other side's pixels, where that's cheapest.
+- Between tiers, the mosaic so far is the old module's left picture, and the mosaic's left edge is its top. That decides which old seam is reported where they tie.
 - Pictures, and then tiers, are joined one at a time, each to the mosaic so far. So each seam is the cheapest given the earlier ones, and where three overlap, a later seam can cover part or all of an earlier one, whose cost is still reported whole.
 - The old and the new seam are measured alike. The old module isn't told of features, and its seam is legal if it happens to split none.
 - The old seam moves at most one column between rows, or between tiers, one row between columns.
@@ -31,5 +34,8 @@ These were decided here. The owner may want another answer.
 - A raw file's header has to end in just one blank, so one that ends in CR LF is refused. Only blanks may follow its pixels, and not even those if the pixels' first byte could be more of the header (a blank or #), since the file could then be read in two ways.
 - A refusal gives one pixel of the feature, counted from 0 at the mosaic's top left. With one tier, it also names the two pictures that can't be joined.
 - With `--tiers`, a message about a bad count or layout names the tier, even if there's only one.
+- `--replace` takes an empty folder, or one with only an earlier result, which is known by its files' names: mosaic.pgm or mosaic.ppm, sources.pgm and costs.txt. One of the three may be missing, and edits to them are lost. A lone file, a second mosaic, a link or a subfolder could be the user's own, so those give exit code 3.
+- `--replace` gives exit code 3 if one of the run's own pictures, or its marks, is a file of the earlier result.
+- Wrong input and refusals are reported before anything that's wrong with `--out`.
 - If the costs can't be printed, the saved folder stays.
 - A run that's killed while it saves may leave the hidden folder .partial-tree-of-NAME beside `--out`. The next save to that name removes it.
