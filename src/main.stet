@@ -1,4 +1,5 @@
 // seams PICTURE --at X,Y PICTURE --at X,Y ... [--tiers N,N,...] [--marks FILE] --out FOLDER
+//   [--replace]
 //
 // Reads the pictures, joins them, and saves the mosaic, its map and the seams' costs.
 import cli
@@ -7,20 +8,22 @@ import io
 import system
 import ./grid { Grid }
 import ./netpbm
+import ./out_folder
 import ./picture { Picture, Pixel }
 import ./report
 import ./strip { Placed }
 import ./tiers { Joined }
 import ./wall { Wall }
 
-claim never uses files except [io.read, file_trees.save_tree_with, file_trees.TreeWriter.add_file]
+claim never uses files except [
+  files.read,
+  file_trees.save_tree_with,
+  file_trees.TreeWriter.add_file,
+]
 
-// A run saves one folder at most, durably, and never in place of one that's there.
+// A run saves one folder at most, and durably.
 claim before file_trees.save_tree_with(_, options, _) {
-  options.durable
-    and not options.replace_target
-    and not options.allow_empty_target
-    and not file_trees.save_tree_with called
+  options.durable and not options.allow_empty_target and not file_trees.save_tree_with called
 }
 
 // Joins overlapping PGM or PPM pictures of a trench wall, given from left to right, a tier at a
@@ -30,7 +33,8 @@ data Options {
   at: List<Position>,  // where each picture's top left pixel is on the wall
   tiers: Text?,        // how many pictures each tier has, from the top
   marks: cli.File?,    // a picture of the mosaic's size, black except for protected features
-  out: cli.File,       // a new folder for the mosaic, its map and the costs
+  out: cli.File,       // a folder for the mosaic, its map and the costs
+  replace: Bool,       // if that folder is already there, replace the result in it
 } where at.size == pictures.size, "each picture needs one --at"
 
 Options is cli.Cli {
@@ -39,6 +43,12 @@ Options is cli.Cli {
   tiers as "--tiers N,N,...",
   marks as "--marks FILE",
   out as "--out FOLDER"
+}
+
+fn Options.inputs(self) -> List<Path> {
+  var paths = @pictures.map(file => file.path())
+  if @marks is some(file) { paths.push(file.path()) }
+  paths
 }
 
 data Position { x: i32, y: i32 }
@@ -140,18 +150,53 @@ fn read_marks(file: cli.File?, wall: Wall) -> Grid<Bool> {
   Grid.filled_by(wall.width, wall.height, (x, y) => pixels.at(x, y) != Pixel.gray(0))
 }
 
-// The folder has to be new, and appears whole or not at all. So no photograph can be overwritten,
-// and no mosaic can be left beside another run's map.
-fn save(out: Path, wall: Wall, joined: Joined) {
+// A file that keeps its folder from being replaced.
+type InTheWay = stranger(Text) | input(Text)
+
+InTheWay is Shown {
+  fn text(self) -> LogLine {
+    match self {
+      :stranger(name) => "that would delete {name}, which may not be part of an earlier result"
+      :input(name) => "that would delete {name}, which this run reads"
+    }
+  }
+}
+
+// Replacing a folder deletes all that's in it. So this fails unless that's just an earlier result,
+// which isn't among this run's inputs under any name.
+fn check_replaceable(out: Path, inputs: [Path]) {
+  names = io.list_names(out) catch io.Error { reason: :missing, .. } { return }
+  if out_folder.find_stranger(names) is some(index) { fail InTheWay.stranger(names[index]) }
+  for name in names {
+    file: Path = "{out}/{name}"
+    if io.stat_no_follow(file)?.kind != :file { fail InTheWay.stranger(name) }
+    for input in inputs {
+      if io.is_same_file(input, file) { fail InTheWay.input(name) }
+    }
+  }
+}
+
+// The folder appears, or takes the old one's place, whole or not at all. So no mosaic can be left
+// beside another run's map.
+fn save(options: Options, wall: Wall, joined: Joined) {
+  out = options.out.path()
   map = report.source_map(joined.sources, u16(wall.picture_count()))
-  options = system.TreeOptions { max_total_bytes: Size.largest(), mode: 0o666 }
-  file_trees.save_tree_with(out, options, (edit folder) => {
+  tree = system.TreeOptions {
+    max_total_bytes: Size.largest(),
+    mode: 0o666,
+    replace_target: options.replace,
+  }
+
+  file_trees.save_tree_with(out, tree, (edit folder) => {
     folder.add_file(
-      "mosaic.{wall.format.kind.extension}",
+      out_folder.mosaic_name(wall.format.kind),
       fill: add => add(netpbm.encode(joined.picture)),
     )
-    folder.add_file("sources.pgm", fill: add => add(netpbm.encode(map)))
-    folder.add_file("costs.txt", fill: add => add(report.costs(wall, joined)))
+    folder.add_file(out_folder.map_name, fill: add => add(netpbm.encode(map)))
+    folder.add_file(out_folder.costs_name, fill: add => add(report.costs(wall, joined)))
+
+    // This comes last, so that it sees what was put there while the files were being written.
+    if options.replace { check_replaceable(out, options.inputs()) }
   })
 }
 
@@ -185,7 +230,7 @@ fn run(options: Options) {
     )
   }
 
-  save(options.out.path(), wall, joined) catch e {
+  save(options, wall, joined) catch e {
     fail Failure.write_failed("can't save \"{options.out.text()}\": {e}")
   }
 

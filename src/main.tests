@@ -1,8 +1,9 @@
 // These tests run the real main, and the real C module, on a simulated machine.
 import server/scenarios {
-  CommandResult, check_all_or_nothing, read_file, read_file_bytes, run_command, start_command,
-  write_file,
+  CommandResult, check_all_or_nothing, main_host, read_file, read_file_bytes, run_command,
+  start_command, write_file,
 }
+import file_details
 
 const both = "west --at 0,0 east --at 1,0"
 
@@ -378,6 +379,174 @@ test "a wrong layout is explained, by tier" with scenarios {
       ("a --at 2,0 --tiers 2", "tier 1: pictures 1 and 2 don't overlap"),
     ] {
       expect_failure("a --at 0,0 {rest}", 2, message)
+    }
+  })
+}
+
+// Every file on the machine.
+fn all_files() -> Map<Text, List<u8>> { main_host().edit_disk(disk => disk.files) }
+
+// The files in a folder, by their names there.
+fn files_in(folder: Str) -> Map<Text, List<u8>> {
+  var files = Map<Text, List<u8>>()
+  for path, bytes in all_files() {
+    if path.strip_prefix("{folder}/") is some(name) { files[name] = bytes }
+  }
+
+  files
+}
+
+fn expect_no_change(command: Str, exit_code: u8, message: Str) {
+  earlier = all_files()
+  expect run_command(command) == CommandResult { exit_code, stderr: "seams: {message}\n" }
+  expect all_files() == earlier
+}
+
+// Expects `out` to hold just what the command saves in the new folder `fresh`.
+fn expect_as_new(command: Str, fresh: Str) {
+  expect run_command("{command} --out {fresh}").exit_code == 0
+  expect files_in(fresh).size == 3 and files_in("out") == files_in(fresh)
+}
+
+fn write_small_wall() {
+  write_file("west", "P2 4 3 255  50 50 52 60  50 51 50 58  50 53 50 57")
+  write_file("east", "P2 4 3 255  54 53 70 70  55 51 66 70  59 52 64 70")
+  write_file("low", "P2 5 3 255  50 52 51 80 90  70 75 53 65 70  40 40 40 40 40")
+  write_file("cobble", "P2 5 3 255  0 0 255 0 0  0 255 255 255 0  0 0 255 0 0")
+  write_file("layer", "P2 5 3 255  0 0 0 0 0  255 255 255 255 255  0 0 0 0 0")
+}
+
+const small_wall_costs =
+  "pictures 1 and 2: new seam 18, old seam 18 (legal)\nmosaic: 5 by 3 at 0,0\n"
+
+test "a wall is joined again and again in one folder, which keeps the last success" with scenarios {
+  with_pictures(() => {
+    write_small_wall()
+    expect_join(both, small_wall_costs, "11222 11222 11222")
+    expect_no_change("{both} --marks cobble --out out", 3, "can't save \"out\": it already exists")
+
+    expect_join(
+      "{both} --marks cobble --replace",
+      "pictures 1 and 2: new seam 28, old seam 18 (splits a feature)\nmosaic: 5 by 3 at 0,0\n",
+      "12222 12222 12222",
+    )
+    expect_as_new("{both} --marks cobble", "marked")
+    expect_no_change(
+      "{both} --marks layer --out out --replace",
+      1,
+      "can't join pictures 1 and 2: no picture holds all of the feature marked at 4,1",
+    )
+
+    expect_join(
+      "--replace {both} low --at 0,1 --tiers 2,1",
+      "pictures 1 and 2: new seam 18, old seam 18 (legal)\n"
+        + "tiers 1 and 2: new seam 8, old seam 8 (legal)\n"
+        + "mosaic: 5 by 4 at 0,0\n",
+      "11222 33222 33322 33333",
+    )
+    expect_as_new("{both} low --at 0,1 --tiers 2,1", "deep")
+    expect_no_change(
+      "{both} low --at 0,3 --tiers 2,1 --out out --replace",
+      2,
+      "tier 2 shares no row with tier 1",
+    )
+  })
+}
+
+test "--replace makes no difference to a new folder" with scenarios {
+  with_pictures(() => {
+    write_small_wall()
+    expect_join("{both} --replace", small_wall_costs, "11222 11222 11222")
+    expect_as_new(both, "fresh")
+  })
+}
+
+test "an empty folder is taken only with --replace" with scenarios {
+  with_pictures(() => {
+    main_host().run_function(() => io.make_folders("out") catch e { panic("{e}") })
+    expect_no_change("{both} --out out", 3, "can't save \"out\": it already exists")
+    expect run_command("{both} --out out/ --replace").exit_code == 0
+    expect_as_new(both, "fresh")
+  })
+}
+
+test "a gray mosaic doesn't stay beside a color run's map, nor the reverse" with scenarios {
+  with_pictures(() => {
+    write_file("color", "P6 2 1 255\nabcdef")
+    for turn, command in [both, "color --at 0,0 color --at 1,0", both] {
+      expect run_command("{command} --out out --replace").exit_code == 0
+      expect_as_new(command, "fresh{turn}")
+    }
+  })
+}
+
+fn expect_kept(command: Str, name: Str, why: Str) {
+  expect_no_change(
+    "{command} --out out --replace",
+    3,
+    "can't save \"out\": that would delete {name}, which {why}",
+  )
+}
+
+const not_a_result = "may not be part of an earlier result"
+
+fn make_link(target: Str, at: Str) {
+  main_host().run_function(() => {
+    file_details.make_symlink_below(io.Folder.open_to_edit("."), at, target) catch e {
+      panic("{e}")
+    }
+  })
+}
+
+test "a photograph that's kept in the folder is never replaced" with scenarios {
+  has_result = each(false, true)
+  path = each("north.pgm", ".north", "day2/north.pgm", "mosaic.ppm")
+  with_pictures(() => {
+    if has_result { expect run_command("{both} --out out").exit_code == 0 }
+    write_file("out/{path}", "P2 1 1 9  7")
+    expect_kept(both, path.cut('/').0, not_a_result)
+  })
+}
+
+test "a subfolder or a link isn't taken for the result's file of that name" with scenarios {
+  is_link = each(false, true)
+  with_pictures(() => {
+    write_file("out/costs.txt", "")
+    write_file("out/sources.pgm", "")
+    if is_link {
+      make_link("costs.txt", "out/mosaic.pgm")
+    } else {
+      write_file("out/mosaic.pgm/north", "P2 1 1 9  7")
+    }
+
+    expect_kept(both, "mosaic.pgm", not_a_result)
+  })
+}
+
+test "a run doesn't replace a file that it reads, by whatever name" with scenarios {
+  name = each("mosaic.pgm", "sources.pgm")
+  with_pictures(() => {
+    expect run_command("{both} --out out").exit_code == 0
+    write_file("out/{name}", "P2 6 1 9  0 0 1 1 0 0")
+    make_link("out/{name}", "link")
+    for input in ["out/{name}", "./out/../out/{name}", "link"] {
+      expect_kept("{input} --at 0,0 east --at 2,0", name, "this run reads")
+      expect_kept("west --at 0,0 {input} --at 1,0", name, "this run reads")
+      expect_kept("{both} --marks {input}", name, "this run reads")
+    }
+  })
+}
+
+test "--replace takes neither a photograph nor a link for its folder" with scenarios {
+  with_pictures(() => {
+    expect run_command("{both} --out out").exit_code == 0
+    make_link("out", "link")
+    for (name, kind) in [("west", "file"), ("link", "link")] {
+      expect_no_change(
+        "west --at 0,0 east --at 2,0 --out {name} --replace",
+        3,
+        "can't save \"{name}\": it's a {kind}, and only a folder can be replaced",
+      )
     }
   })
 }

@@ -1,0 +1,17 @@
+// The names of a result's files, and which files may be lost when a new result takes their place.
+import ./picture { Kind }
+
+pub const map_name = "sources.pgm"
+pub const costs_name = "costs.txt"
+
+pub fn mosaic_name(kind: Kind) -> Text { "mosaic.{kind.extension}" }
+
+// Given the names in a folder, finds one that may be the user's own, and not an earlier result's.
+pub fn find_stranger(names: [Text]) -> Size? {
+  known = [mosaic_name(:gray), mosaic_name(:color), Text(map_name), Text(costs_name)]
+  if names.find_where(name => not known.has(name)) is some(index) { return index }
+
+  // A photograph could have such a name too. But a result isn't one file, and has one mosaic.
+  if names.size == 1 { return 0 }
+  if names.has(mosaic_name(:gray)) { names.find(mosaic_name(:color)) } else { none }
+}
