@@ -3,6 +3,7 @@
 //
 // Reads the pictures, joins them, and saves the mosaic, its map and the seams' costs.
 import cli
+import error
 import file_trees
 import io
 import system
@@ -21,9 +22,11 @@ claim never uses files except [
   file_trees.TreeWriter.add_file,
 ]
 
-// A run saves one folder at most, and durably.
+// A run saves durably, and only tries again if it's replacing a folder.
 claim before file_trees.save_tree_with(_, options, _) {
-  options.durable and not options.allow_empty_target and not file_trees.save_tree_with called
+  options.durable
+    and not options.allow_empty_target
+    and (options.replace_target or not file_trees.save_tree_with called)
 }
 
 // Joins overlapping PGM or PPM pictures of a trench wall, given from left to right, a tier at a
@@ -200,6 +203,17 @@ fn save(options: Options, wall: Wall, joined: Joined) {
   })
 }
 
+// If the disk fails just as the folders are swapped, the earlier result may be gone already. So
+// this doesn't give up there, but saves again, from the start, since a failed sync can't be redone.
+fn save_or_retry(options: Options, wall: Wall, joined: Joined) {
+  save(options, wall, joined) catch e {
+    if not (options.replace and e is error.Error { effect: :outcome_unknown, .. }) { fail e }
+    save(options, wall, joined) catch _ {
+      fail error.other("the disk keeps failing, so it may hold the earlier result or the new one")
+    }
+  }
+}
+
 fn run(options: Options) {
   // What's saved is the mosaic of the pictures and the marks that were read.
   claim before tiers.assemble(wall, marks) {
@@ -230,7 +244,7 @@ fn run(options: Options) {
     )
   }
 
-  save(options, wall, joined) catch e {
+  save_or_retry(options, wall, joined) catch e {
     fail Failure.write_failed("can't save \"{options.out.text()}\": {e}")
   }
 

@@ -1,7 +1,7 @@
 // These tests run the real main, and the real C module, on a simulated machine.
 import server/scenarios {
-  CommandResult, check_all_or_nothing, main_host, read_file, read_file_bytes, run_command,
-  start_command, write_file,
+  CommandResult, check_all_or_nothing, check_concurrent, main_host, read_file, read_file_bytes,
+  run_command, start_command, write_file,
 }
 import file_details
 
@@ -548,5 +548,93 @@ test "--replace takes neither a photograph nor a link for its folder" with scena
         "can't save \"{name}\": it's a {kind}, and only a folder can be replaced",
       )
     }
+  })
+}
+
+const wider = "west --at 0,0 east --at 2,0"
+
+test "whatever fails, the folder holds the earlier result or the new one" with scenarios {
+  with_pictures(() => {
+    expect run_command("{both} --out out").exit_code == 0
+    check_all_or_nothing("{wider} --out out --replace")
+  })
+}
+
+test "two runs that replace one folder at once don't mix their results" with scenarios {
+  has_result = each(false, true)
+  with_pictures(() => {
+    if has_result {
+      expect run_command("west --at 0,0 east --at 3,0 --out out").exit_code == 0
+    }
+
+    check_concurrent("{both} --out out --replace", "{wider} --out out --replace", busy: ["busy"])
+  })
+}
+
+// Replaces a result again and again, with a fault one step later each time, until a run misses it.
+fn replace_with_each_fault(
+  set_fault: fn(Int),
+  clear_fault: fn() -> Bool,
+  judge: fn(CommandResult, Held),
+) {
+  expect run_command("{wider} --out fresh").exit_code == 0
+  var step = 0
+  loop {
+    expect run_command("{both} --out out --replace").exit_code == 0
+    earlier = files_in("out")
+    set_fault(step)
+    result = run_command("{wider} --out out --replace")
+    was_met = clear_fault()
+    expect files_in("out") == earlier or files_in("out") == files_in("fresh")
+    judge(result, if files_in("out") == earlier { :earlier } else { :new })
+    if not was_met { break }
+    step += 1
+  }
+
+  expect step > 3
+}
+
+type Held = earlier | new
+
+test "a run that can't save leaves the earlier result, whichever call fails" with scenarios {
+  can_swap = each(true, false)
+  with_pictures(() => {
+    main_host().edit_disk(disk => { disk.supports_swaps = can_swap })
+    replace_with_each_fault(
+      step => main_host().edit_disk(disk => { disk.failing_calls = [step] }),
+      () => main_host().edit_disk(disk => replace(edit disk.failing_calls, []).is_empty()),
+      (result, held) => { expect (result.exit_code == 0) == (held == :new) },
+    )
+  })
+}
+
+test "if the disk keeps failing, the message says that the result may be the new one"
+    with scenarios {
+  with_pictures(
+    () => replace_with_each_fault(
+      step => main_host().edit_disk(disk => { disk.syncs_before_failure = step }),
+      () => main_host().edit_disk(disk => {
+        disk.syncs_before_failure = none
+        replace(edit disk.has_met_fault, false)
+      }),
+      (result, held) => {
+        message = "seams: can't save \"out\": "
+          + "the disk keeps failing, so it may hold the earlier result or the new one\n"
+        expect if result.exit_code == 0 {
+          held == :new
+        } else {
+          result == CommandResult { exit_code: 3, stderr: message }
+        }
+      },
+    )
+  )
+}
+
+test "a full disk leaves the earlier result" with scenarios {
+  room = each(0, 20, 40)
+  with_pictures(() => {
+    expect run_command("{both} --out out").exit_code == 0
+    main_host().edit_disk(disk => { disk.free_bytes = room })
+    expect_no_change("{wider} --out out --replace", 3, "can't save \"out\": the disk is full")
   })
 }
