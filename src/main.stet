@@ -168,6 +168,13 @@ InTheWay is Shown {
 // Replacing a folder deletes all that's in it. So this fails unless that's just an earlier result,
 // which isn't among this run's inputs under any name.
 fn check_replaceable(out: Path, inputs: [Path]) {
+  claim if succeeds {
+    io.list_names failed io.Error { reason: :missing, .. } or out_folder.find_stranger returned none
+  }
+
+  claim before out_folder.find_stranger(names) { io.list_names returned names }
+  claim if succeeds { io.is_same_file never returned true }
+
   names = io.list_names(out) catch io.Error { reason: :missing, .. } { return }
   if out_folder.find_stranger(names) is some(index) { fail InTheWay.stranger(names[index]) }
   for name in names {
@@ -182,6 +189,8 @@ fn check_replaceable(out: Path, inputs: [Path]) {
 // The folder appears, or takes the old one's place, whole or not at all. So no mosaic can be left
 // beside another run's map.
 fn save(options: Options, wall: Wall, joined: Joined) {
+  claim before file_trees.save_tree_with(_, tree, _) { tree.replace_target == options.replace }
+
   out = options.out.path()
   map = report.source_map(joined.sources, u16(wall.picture_count()))
   tree = system.TreeOptions {
@@ -191,6 +200,8 @@ fn save(options: Options, wall: Wall, joined: Joined) {
   }
 
   file_trees.save_tree_with(out, tree, (edit folder) => {
+    claim if succeeds and options.replace { check_replaceable returned _ }
+
     folder.add_file(
       out_folder.mosaic_name(wall.format.kind),
       fill: add => add(netpbm.encode(joined.picture)),
@@ -227,6 +238,7 @@ fn run(options: Options) {
     last tiers.assemble returned made and identical(made, joined)
   }
 
+  claim before save(given, _, _) { given.replace == options.replace }
   claim if succeeds { save returned _ }
 
   wall = read_wall(options)

@@ -8,6 +8,13 @@ pub fn mosaic_name(kind: Kind) -> Text { "mosaic.{kind.extension}" }
 
 // Given the names in a folder, finds one that may be the user's own, and not an earlier result's.
 pub fn find_stranger(names: [Text]) -> Size? {
+  claim if result is some(index) { index < names.size }
+  claim if result is none {
+    every name in names {
+      name is "mosaic.pgm" | "mosaic.ppm" | "sources.pgm" | "costs.txt"
+    }
+  }
+
   known = [mosaic_name(:gray), mosaic_name(:color), Text(map_name), Text(costs_name)]
   if names.find_where(name => not known.has(name)) is some(index) { return index }
 
