@@ -4,6 +4,7 @@ import server/scenarios {
   run_command, start_command, write_file,
 }
 import file_details
+import sim
 
 const both = "west --at 0,0 east --at 1,0"
 
@@ -636,5 +637,31 @@ test "a full disk leaves the earlier result" with scenarios {
     expect run_command("{both} --out out").exit_code == 0
     main_host().edit_disk(disk => { disk.free_bytes = room })
     expect_no_change("{wider} --out out --replace", 3, "can't save \"out\": the disk is full")
+  })
+}
+
+test "a photograph that's put in the folder while the new files are written is kept"
+    with scenarios {
+  with_pictures(() => {
+    expect run_command("{both} --out out").exit_code == 0
+    earlier = files_in("out")
+    var operation = 0
+    loop {
+      operation += 1
+      (result, is_written) = sim.pause_at_file_operation(
+        operation,
+        1m,
+        () => run_command("{wider} --out out --replace"),
+        _ => {
+          write_file("out/north", "P2 1 1 9  7")
+          files_in(".partial-tree-of-out").any((path, _) => path.ends_with("/costs.txt"))
+        },
+      )
+
+      expect result.exit_code == 3 and read_file("out/north") == "P2 1 1 9  7"
+      main_host().run_function(() => io.remove("out/north") catch e { panic("{e}") })
+      expect files_in("out") == earlier
+      if is_written == true { break }
+    }
   })
 }
