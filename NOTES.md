@@ -3,6 +3,8 @@
 ## Open questions about the spec
 These were decided here. The owner may want another answer.
 - **What should `--replace` do with a folder that holds other files too,** such as photographs, marks, notes or a Mac's .DS_Store? It gives exit code 3, names one, and changes nothing. Only swapping the whole folder keeps rules 6 and 8 whatever fails, and that would delete them. So keep the marks beside the folder, and not in it.
+- **What if the disk fails just as the folders are swapped?** The earlier result may be gone by then, so the run saves once more. If that fails too, nothing could put the earlier one back, and rule 8 can't be promised. The exit code is 3, and the message says that the folder may hold either result.
+- **May files be put in the folder while a run replaces it?** They shouldn't be. The folder is checked once the new files are written, so one that arrives by then is safe. One that arrives in the moment after that, while they're synced, is deleted with the old folder, in spite of rule 6.
 
 ## Rules that must always hold
 1. Every pixel of the mosaic is copied unchanged from one picture, from the same place on the wall.
@@ -36,6 +38,7 @@ These were decided here. The owner may want another answer.
 - With `--tiers`, a message about a bad count or layout names the tier, even if there's only one.
 - `--replace` takes an empty folder, or one with only an earlier result, which is known by its files' names: mosaic.pgm or mosaic.ppm, sources.pgm and costs.txt. One of the three may be missing, and edits to them are lost. A lone file, a second mosaic, a link or a subfolder could be the user's own, so those give exit code 3.
 - `--replace` gives exit code 3 if one of the run's own pictures, or its marks, is a file of the earlier result.
+- With `--replace`, `--out` has to end in the folder's own name. A link to it, or `.`, gives exit code 3.
 - Wrong input and refusals are reported before anything that's wrong with `--out`.
 - If the costs can't be printed, the saved folder stays.
-- A run that's killed while it saves may leave the hidden folder .partial-tree-of-NAME beside `--out`. The next save to that name removes it.
+- A run that's killed while it saves may leave the hidden folder .partial-tree-of-NAME beside `--out`. The next save to that name removes it. On a disk that can't swap two folders, such as exFAT or a network share, a kill can also leave `--out` missing, and the next save puts it back first.

@@ -10,9 +10,13 @@ Then draw some made-up photographs and join three of them:
 
     cd tmp
     python3 ../demo/draw_wall.py
-    ./main west.ppm --at 0,0 middle.ppm --at 260,-4 east.ppm --at 520,6 --marks marks.pgm --out wall
+    ./main west.ppm --at 0,0 middle.ppm --at 260,-4 east.ppm --at 520,6 --out wall
 
-It prints:
+Look at wall/mosaic.ppm, paint its features on a black layer, and save that layer beside the folder, not in it. The demo has painted one already, marks.pgm. Join the wall again with `--replace`, as often as you change the marks:
+
+    ./main west.ppm --at 0,0 middle.ppm --at 260,-4 east.ppm --at 520,6 --marks marks.pgm --out wall --replace
+
+The new result takes the old one's place, and the run prints:
 
     pictures 1 and 2: new seam 2946, old seam 2839 (splits a feature)
     pictures 2 and 3: new seam 3329, old seam 3748 (legal)
@@ -36,7 +40,8 @@ It prints:
 - **Pictures** are PGM or PPM files of up to 16 bits, all of one kind and depth, already aligned and given from left to right. Each has an `--at`, which is where its top left pixel is on the wall, with y running down. They're numbered from 1 across the whole command.
 - **Tiers** each have the rows that their pictures share. Without `--tiers` there's one. Each has to start and end lower than the one before, and share a row with it. The mosaic has the columns that all tiers share, and the last line gives its width, height and top left place on the wall. Each tier is joined from left to right, and then the tiers from the top down, with the old module turned on its side.
 - **Marks** are optional. Run once without them, paint the features on a black layer over that mosaic, and save the layer as a PGM or PPM file. A run takes one such file, so merge any layers first. Every pixel that isn't black is protected, and pixels that touch, even at a corner, are one feature. Paint generously, since a feature sits a little differently in each picture. Some picture has to *hold* each feature, by having all of it within its columns and its tier's rows. So a fault that runs down through several tiers has to be painted in pieces that don't touch.
-- **`--out`** names a folder that doesn't exist yet. It gets mosaic.ppm (or mosaic.pgm), sources.pgm, in which each pixel is the number of its picture from 1, and costs.txt.
+- **`--out`** names a folder that doesn't exist yet, unless you give `--replace`. It gets mosaic.ppm (or mosaic.pgm), sources.pgm, in which each pixel is the number of its picture from 1, and costs.txt.
+- **`--replace`** lets `--out` be a folder that holds an earlier result, or is empty. The pictures, marks and tiers may all differ from last time. The whole folder is swapped for a new one, so if it holds anything else, or a file that the run reads, the run names that file and changes nothing. A run that's refused, is given wrong input or can't save leaves the earlier result as it was. But if the disk fails at the swap and goes on failing, the folder may hold either result, and the message says so.
 - **A seam's cost** adds up the difference in brightness between the pictures, on both sides of each pixel edge that it runs along.
 
 The exit code is 1 if a join is refused because no picture holds all of a feature, 2 for wrong input, and 3 if the result can't be saved or printed.
@@ -53,7 +58,8 @@ Three tiers of four 12-megapixel pictures that overlap by a third take about 25 
 - **Costs.** Each join's two costs, within or between tiers, are those of the seam that it drew on the map and of the seam that the old module returned. Both are measured on the scores that the old module was given, which are those of the new picture or tier against the mosaic so far. This is about the map as that join left it, since a later picture can cover part of a seam.
 - **Legal seams.** Within a tier, a seam is called legal just when it splits no feature that the tier holds. Between tiers, it's called legal just when it leaves whole every feature that's held in the tiers so far, the new one included.
 - **Files.** A raw file's pixels are read unchanged from a run of its bytes. The bytes that are made for a picture are its header and then its pixels in order, and the map's picture has each source's number from 1.
-- **Saving.** Besides reading files, the program only asks Stet's library to save one folder, and never lets that replace another. It passes its saving code the mosaic of the pictures and marks that it read.
+- **Saving.** Besides reading files and folders, the program only asks Stet's library to save a folder. Without `--replace` it asks once, and never lets that replace another. It passes its saving code the mosaic of the pictures and marks that it read.
+- **Replacing.** With `--replace`, the program only finishes filling the new folder after a check has passed: the folder that it listed was missing, or had no names but mosaic.pgm, mosaic.ppm, sources.pgm and costs.txt.
 
 **Checked on every join.** The searches and the C module aren't proved, so the program checks their answers, and stops without saving if one is wrong. It's proved that a new seam which passes:
 - is legal;
@@ -68,6 +74,8 @@ Each of the C module's scores is checked to be the difference in brightness, and
 - That what's read from each file is handed on unchanged. So the proofs cover the steps from a photograph's file to the mosaic's, but not every link between them.
 - Reading a file's header, and so where its pixels start, refusing a file in which that's unclear, and reading plain (P2, P3) files.
 - That each saved file gets the right contents, for up to 65,535 pictures, and the text of the costs, of the mosaic's size and place, and of every message.
-- That Stet's library then overwrites nothing, and that the output folder appears whole or not at all, through kills, power cuts and a second run at the same time.
+- That the folder which is checked is `--out`, that an earlier result passes, and that a lone file, a second mosaic, a link, a subfolder or one of the run's inputs doesn't.
+- That Stet's library overwrites nothing without `--replace`, and that the output folder appears or is replaced whole or not at all, through kills, power cuts and a second run at the same time.
+- That a replaced folder holds just what a new one would, and that a run which is refused, is given wrong input, or meets a full disk or any one failed file operation without saving leaves the earlier result.
 
 `stet prove --list-claims` lists the claims themselves. The main ones are on `assemble` in src/tiers.stet for the whole wall, and in src/mosaic.stet for one tier. Their terms are defined in src/tier_rules.stet and src/mosaic_rules.stet.

@@ -29,8 +29,10 @@ arguments = []
 for number in range(1, COUNT + 1):
     arguments += [NAMES[number % len(NAMES)], f"--at={number - 1},0"]
 
+# The run replaces an earlier result, so it also has to compare each picture with that one's files.
+subprocess.check_output([os.environ["PROGRAM"], *arguments[:4], "--out", "out"])
 try:
-    printed = subprocess.check_output([os.environ["PROGRAM"], *arguments, "--out", "out"], text=True)
+    printed = subprocess.check_output([os.environ["PROGRAM"], *arguments, "--out", "out", "--replace"], text=True)
 except OSError as error:
     if error.errno != errno.E2BIG:
         raise
