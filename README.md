@@ -51,15 +51,16 @@ Two 24-megapixel pictures that overlap by a third take about 4 seconds and 1 GB 
 Three tiers of four 12-megapixel pictures that overlap by a third take about 25 seconds and 2.5 GB. A join of tiers takes a slower search if the cheapest seam would give a feature to a side that doesn't hold it. On pictures of pure noise, each such join adds 30 to 45 seconds, and the run takes 3 GB. slow/deep_wall.sh runs that case.
 
 ## How sure it is
-**Proved,** whenever a run gets as far as a mosaic or a refusal. No proof says that it gets that far.
-- **Pixels.** Each pixel of the mosaic equals the pixel at the same place on the wall in the picture that the map names. Each tier has every row that its pictures share, the mosaic has every column that the tiers share, and pictures are accepted just when they make such a wall.
-- **Features.** The marks are just the pixels that aren't black in the marks picture. If each seam is legal, which is checked (below), then every feature has one source in the finished mosaic. That holds even where four pictures meet, or three or more pictures or tiers overlap.
+**Proved,** whenever a run gets as far as a mosaic or a refusal. No proof says that it gets that far. The rules about joining are proved of the pictures and marks in memory. Getting those from your files, and the result into the saved files, is partly only tested (below).
+- **Pixels.** Each pixel of the mosaic is copied unchanged from the picture that the map names, from the same place on the wall.
+- **Layout.** Pictures are accepted just when they make a wall: they're of one kind and depth, and overlap in order, across and down (NOTES.md has the exact rules). Each tier has every row that its pictures share, and the mosaic has every column that the tiers share.
+- **Features.** A pixel is marked just when it isn't black in the marks picture. Each feature comes from one picture, even where four pictures meet, or three or more pictures or tiers overlap. That relies on each seam being legal, which is checked on every join (below).
 - **Refusals.** A run is refused for a feature only if no picture holds it, and the refusal has one of that feature's pixels.
-- **Costs.** Each join's two costs, within or between tiers, are those of the seam that it drew on the map and of the seam that the old module returned. Both are measured on the scores that the old module was given, which are those of the new picture or tier against the mosaic so far. This is about the map as that join left it, since a later picture can cover part of a seam.
+- **Costs.** Each join's two costs are the true costs of the seam that it drew on the map and of the old module's seam. Both are measured on the same scores, which compare the new picture or tier with the mosaic so far. A seam's cost includes any part that a later picture covers, or that's in columns which the mosaic drops.
 - **Legal seams.** Within a tier, a seam is called legal just when it splits no feature that the tier holds. Between tiers, it's called legal just when it leaves whole every feature that's held in the tiers so far, the new one included.
-- **Files.** A raw file's pixels are read unchanged from a run of its bytes. The bytes that are made for a picture are its header and then its pixels in order, and the map's picture has each source's number from 1.
-- **Saving.** Besides reading files and folders, the program only asks Stet's library to save a folder. Without `--replace` it asks once, and never lets that replace another. It passes its saving code the mosaic of the pictures and marks that it read.
-- **Replacing.** With `--replace`, the program only finishes filling the new folder after a check has passed: the folder that it listed was missing, or had no names but mosaic.pgm, mosaic.ppm, sources.pgm and costs.txt.
+- **Files.** A raw (P5, P6) file's pixels are read unchanged and in order, provided that its header was read rightly. A picture is written as its header and then its pixels in order. The map numbers the pictures from 1.
+- **Saving.** The only way that the program changes files is by asking Stet's library to save a whole folder. Its saving routine is given the mosaic of the pictures and marks that were read, and never asks to replace a folder without `--replace`.
+- **Replacing.** With `--replace`, that routine lists a folder first, and goes on only if it's missing, or has no names but mosaic.pgm, mosaic.ppm, sources.pgm and costs.txt. **That doesn't prove that nothing of yours is lost.** Your own files under those names, edits to the earlier result, and a file that arrives just after the listing can all be deleted without a warning.
 
 **Checked on every join.** The searches and the C module aren't proved, so the program checks their answers, and stops without saving if one is wrong. It's proved that a new seam which passes:
 - is legal;
@@ -70,12 +71,14 @@ Each of the C module's scores is checked to be the difference in brightness, and
 **Only tested:**
 - That there's always a legal seam once every feature is held, and that the searches find one that passes those checks. They're compared with trying every seam, and with a textbook maximum flow.
 - That the C module's seam is the cheapest downward one, or between tiers, the cheapest from left to right.
-- Reading the command line, and giving each file its position and tier, or its role as the marks.
-- That what's read from each file is handed on unchanged. So the proofs cover the steps from a photograph's file to the mosaic's, but not every link between them.
+- Reading the command line, giving each picture its position and tier, and that the file given as `--marks` is really used.
+- That what's read from each file is handed on unchanged.
 - Reading a file's header, and so where its pixels start, refusing a file in which that's unclear, and reading plain (P2, P3) files.
 - That each saved file gets the right contents, for up to 65,535 pictures, and the text of the costs, of the mosaic's size and place, and of every message.
-- That the folder which is checked is `--out`, that an earlier result passes, and that a lone file, a second mosaic, a link, a subfolder or one of the run's inputs doesn't.
+- That no folder is replaced except through the saving routine, and that the folder which it lists is `--out`.
+- That `--replace` takes an earlier result, and stops at a lone file, a second mosaic, a link, a subfolder or one of the run's inputs.
 - That Stet's library overwrites nothing without `--replace`, and that the output folder appears or is replaced whole or not at all, through kills, power cuts and a second run at the same time.
-- That a replaced folder holds just what a new one would, and that a run which is refused, is given wrong input, or meets a full disk or any one failed file operation without saving leaves the earlier result.
+- That a replaced folder holds just what a new one would.
+- That the earlier result stays as it was if a run is refused, is given wrong input, or can't save because the disk is full or one file operation fails.
 
 `stet prove --list-claims` lists the claims themselves. The main ones are on `assemble` in src/tiers.stet for the whole wall, and in src/mosaic.stet for one tier. Their terms are defined in src/tier_rules.stet and src/mosaic_rules.stet.
