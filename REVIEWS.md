@@ -1,5 +1,42 @@
 # Reviews
 
+## 2027-01-07, at f87c974 (where the review below didn't look)
+**One minor bug,** which takes a failing disk that can't swap folders. I found nothing wrong in the joins. The four questions in the review below are still open.
+
+Here JOIN is `west.pgm --at 0,0 east.pgm --at 1,0`, and the files are those of the first case in ticket.jsonl. I made the disk faults with strace, and used no real exFAT disk or network share.
+
+### Bug: a run that can't save can leave no `--out` at all, and doesn't say so
+**Input.** The first `inject` stands for a disk that can't swap two folders. The second lets it make one rename, and then has it full.
+
+    ./main JOIN --out wall
+    strace -o /dev/null -e inject=renameat2:error=EINVAL -e inject=renameat:error=ENOSPC:when=2+ \
+      ./main JOIN --marks cobble.pgm --out wall --replace
+
+**The right answer** is exit code 3 with wall as it was, by the ticket's second rule and rule 8 of NOTES.md. Where the disk makes that impossible, the message has to warn. README.md's one exception is that "the folder may hold either result, and the message says so", and NOTES.md lets only a kill leave `--out` missing.
+
+**The program** gave exit code 3, and wall was gone. It said only `can't save "wall": the disk is full`, as it does when wall is untouched. The only copy of the earlier result was inside the hidden folder .partial-tree-of-wall, which looks like litter to someone who's clearing a full disk. The next save to wall puts it back, so `JOIN --out wall` then fails with "it already exists", though there was no wall to see.
+
+EDQUOT and EACCES do the same, and two failed renames are enough (`when=2..3`). With EIO and `when=2+`, the message says that wall "may hold the earlier result or the new one", but wall is missing then too.
+
+### What I tried
+- About 2,700 saves with a fault at one system call after another, once or from then on: into a new folder, with `--replace`, and on a disk that can't swap, where I also tried kills. No folder ever held a mix of two results, and the next run always saved and cleared up. Stalls of 70 s in a write, a sync or the swap did no harm.
+- 6,000 random walls of 2 to 5 tiers, with pictures of 20 to 50 pixels a side, and rings, spirals and diagonal lines as features. None panicked or was refused, and a separate script checked every pixel and feature. 2,000 pairs gave the same costs and exit code when turned on their side and joined as tiers.
+- Overlaps of 80%: two 16-bit pictures of 102 megapixels (31 s, 5.2 GB), and six of 24 megapixels (23 s).
+- About 90 made-up walls with shadows, blown highlights, black borders, smooth gradients and identical pictures, most with features that only one tier holds.
+- Misspelt options and odd numbers, names that are long or not UTF-8, `--out` through a linked parent or `..`, closed standard streams, and output sent into the folder that's being replaced.
+- The C module killed, short of memory or missing, and a run suspended for 40 s.
+
+### For the owner to decide
+NOTES.md names both of these gaps.
+1. **Is it acceptable that Ctrl-C can hide the earlier result, on a disk that can't swap?** A SIGINT at the first rename left no wall, and no message. A later run with wrong input didn't bring it back, but the next save did.
+2. **Is it acceptable that a disk which keeps failing can replace the result and give exit code 3?** With every sync failing from the swap on, wall held the new result and the earlier one was deleted. The message does warn of that.
+
+### Noticed
+None of these loses anything.
+- README.md's "30 to 45 seconds" for the slower search on noise isn't the worst case. On seven 12-megapixel, 16-bit pictures in two tiers that differ by a smooth gradient, two features took the run from 7 s to 74 s. With texture and grain added, it took 42 s.
+- The exit code is 101 if the C module's process is killed, which README.md doesn't list. It's 2, as for wrong input, if main.foreign is missing.
+- Three runs hung when I made their first send on a socket fail, and left the earlier result as it was. That isn't a disk fault, and I know of no way for a user to cause it.
+
 ## 2027-01-07, at 1f1e946 (after `--replace`)
 **No bug found,** beyond the gaps that NOTES.md already names. The first two of those below lose files without a warning.
 
