@@ -1,7 +1,7 @@
 // These tests run the real main, and the real C module, on a simulated machine.
 import server/scenarios {
   CommandResult, check_all_or_nothing, check_concurrent, main_host, read_file, read_file_bytes,
-  run_command, start_command, write_file,
+  remove_file, run_command, start_command, write_file,
 }
 import file_details
 import sim
@@ -506,6 +506,55 @@ test "a photograph that's kept in the folder is never replaced" with scenarios {
     if has_result { expect run_command("{both} --out out").exit_code == 0 }
     write_file("out/{path}", "P2 1 1 9  7")
     expect_kept(both, path.cut('/').0, not_a_result)
+  })
+}
+
+test "two photographs with a result's names aren't replaced" with scenarios {
+  with_pictures(() => {
+    write_small_wall()
+    write_file("out/mosaic.ppm", "P6\n2 1\n255\nABCDEF")
+    write_file("out/sources.pgm", "P2\n4 3\n255\n50 50 52 60\n50 51 50 58\n50 53 50 57\n")
+    expect_kept(both, "mosaic.ppm", not_a_result)
+    expect run_command("out/sources.pgm --at 0,0 east --at 1,0 --out wall")
+      == CommandResult { stdout: small_wall_costs }
+  })
+}
+
+// What's saved for the small wall, without marks.
+fn write_small_result() {
+  write_file("out/mosaic.pgm", "P5\n5 3\n255\n225FF233BF254@F")
+  write_file("out/sources.pgm", concat([
+    "P5\n5 3\n2\n",
+    [1, 1, 2, 2, 2, 1, 1, 2, 2, 2, 1, 1, 2, 2, 2],
+  ]))
+  write_file("out/costs.txt", small_wall_costs)
+}
+
+test "a result with a note, a retouched mosaic or another map isn't replaced" with scenarios {
+  (name, contents) = each(
+    ("costs.txt", small_wall_costs + "check the step at column 2\n"),
+    ("mosaic.pgm", Text("P5\n# retouched\n5 3\n255\n225FF233BF254@F")),
+    ("sources.pgm", Text("P5\n4 3\n255\nABCDEFGHIJKL")),
+  )
+  with_pictures(() => {
+    write_small_wall()
+    write_small_result()
+    write_file("out/{name}", contents)
+    expect_kept(both, name, not_a_result)
+  })
+}
+
+test "an untouched result is replaced, even without its mosaic or its map" with scenarios {
+  missing: Str? = each(none, "mosaic.pgm", "sources.pgm")
+  with_pictures(() => {
+    write_small_wall()
+    write_small_result()
+    if missing is some(name) { remove_file("out/{name}") }
+    expect_join(
+      "{both} --marks cobble --replace",
+      "pictures 1 and 2: new seam 28, old seam 18 (splits a feature)\nmosaic: 5 by 3 at 0,0\n",
+      "12222 12222 12222",
+    )
   })
 }
 
