@@ -558,6 +558,98 @@ test "an untouched result is replaced, even without its mosaic or its map" with 
   })
 }
 
+// A text with N in place of each number that's written plainly, and those numbers.
+fn outline(text: [u8]) -> (Text, List<Int>) {
+  var form = "", numbers = List<Int>()
+  for piece in text.chunks_by(byte => byte.is_digit()) {
+    if piece.parse_digits(10) is some(number) and piece == "{number}".bytes {
+      form.add("N")
+      numbers.push(number)
+    } else {
+      form.add(piece.utf8_lossy().replace("N", "?"))
+    }
+  }
+
+  (form, numbers)
+}
+
+fn is_line_of_join(line: [u8]) -> Bool {
+  (form, numbers) = outline(line)
+  form.replace("tiers", "pictures").replace("splits a feature", "legal")
+      == "pictures N and N: new seam N, old seam N (legal)"
+    and numbers[1] - 1 == numbers[0]
+}
+
+// A plain model of the rule for an earlier result, given a folder's files by their names.
+fn is_result(files: Map<Text, List<u8>>) -> Bool {
+  costs = files.get("costs.txt") else return false
+  var lines = (costs.strip_suffix("\n") else return false).split('\n').list()
+  last = lines.pop() else return false
+  (form, size) = outline(last)
+  lines.all(line => is_line_of_join(line))
+    and form.replace("at -N", "at N").replace(",-N", ",N") == "mosaic: N by N at N,N"
+    and not last.contains("-0")
+    and files.size >= 2
+    and files.all((name, file) => {
+      (header, numbers) = outline(file)
+      version = if name.ends_with(".ppm") { 6 } else { 5 }
+      name == "costs.txt"
+        or (header.starts_with("PN\nN N\nN\n")
+          and numbers[..3] == [version, size[0], size[1]]
+          and 1 <= numbers[3] <= 65_535)
+    })
+}
+
+// What an edit may put in a file.
+table Scrap | text: Str {
+  nothing   | ""
+  zero      | "0"
+  two       | "2"
+  six       | "6"
+  minus     | "-"
+  plus      | "+"
+  blank     | " "
+  line_end  | "\n"
+  cr        | "\r"
+  comment   | "# checked\n"
+  join      | "tiers 2 and 3: new seam 0, old seam 7 (legal)\n"
+  size      | "mosaic: 4 by 2 at -1,-1\n"
+}
+
+test "a result with any edit is replaced just if it still fits the rule, and otherwise kept" (
+  scraps: [Scrap; 16],
+) with scenarios {
+  with_pictures(() => {
+    write_file("photo", "P6 3 1 999\n\u{1}a\u{1}b\u{1}c\u{1}d\u{1}e\u{1}f\u{1}g\u{1}h\u{1}i")
+    write_file("deep", "P5 3 2 255\nabcdef")
+    command = sim.one_of([
+      "photo --at 0,0 photo --at 1,0",
+      "deep --at -1,-12 deep --at 0,-12 deep --at -1,-11 --tiers 2,1",
+    ])
+    expect run_command("{command} --out fresh").exit_code == 0
+    fresh = files_in("fresh")
+    for scrap in scraps {
+      var files = copy fresh
+      if Sim.below(3) == 0 { _ = files.swap_remove(sim.one_of(files.keys())) }
+      name = sim.one_of(files.keys())
+      file = files.get(name) else panic("it's a key")
+      at = Sim.below(file.size + 1)
+      cut = min(at + sim.one_of([0, 0, 1, 1, 2, file.size]), file.size)
+      files[name] = concat([file[..at], scrap.text, file[cut..]])
+
+      for path in files_in("out").keys() { remove_file("out/{path}") }
+      for path, contents in files { write_file("out/{path}", contents) }
+      result = run_command("{command} --out out --replace")
+      if is_result(files) {
+        expect result.exit_code == 0 and files_in("out") == fresh
+      } else {
+        expect result.exit_code == 3 and files_in("out") == files
+        expect files.any((path, _) => result.stderr.contains("delete {path}, which"))
+      }
+    }
+  })
+}
+
 test "a subfolder or a link isn't taken for the result's file of that name" with scenarios {
   is_link = each(false, true)
   with_pictures(() => {
