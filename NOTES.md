@@ -2,7 +2,6 @@
 
 ## Open questions about the spec
 These were decided here. The owner may want another answer.
-- **What should `--replace` do with a folder that holds other files too,** such as photographs, marks, notes or a Mac's .DS_Store? It gives exit code 3, names one, and changes nothing. Only swapping the whole folder keeps rules 6 and 8 whatever fails, and that would delete them. So keep the marks beside the folder, and not in it.
 - **What if the disk fails just as the folders are swapped?** The earlier result may be gone by then, so the run saves once more. If that fails too, nothing could put the earlier one back, and rule 8 can't be promised. The exit code is 3, and the message says that the folder may hold either result.
 - **May files be put in the folder while a run replaces it?** They shouldn't be. The folder is checked once the new files are written, so one that arrives by then is safe. One that arrives in the moment after that, while they're synced, is deleted with the old folder, in spite of rule 6.
 
@@ -36,7 +35,8 @@ These were decided here. The owner may want another answer.
 - A raw file's header has to end in just one blank, so one that ends in CR LF is refused. Only blanks may follow its pixels, and not even those if the pixels' first byte could be more of the header (a blank or #), since the file could then be read in two ways.
 - A refusal gives one pixel of the feature, counted from 0 at the mosaic's top left. With one tier, it also names the two pictures that can't be joined.
 - With `--tiers`, a message about a bad count or layout names the tier, even if there's only one.
-- `--replace` takes an empty folder, or one with only an earlier result, which is known by its files' names: mosaic.pgm or mosaic.ppm, sources.pgm and costs.txt. One of the three may be missing, and edits to them are lost. A lone file, a second mosaic, a link or a subfolder could be the user's own, so those give exit code 3.
+- `--replace` takes an empty folder, or one with only an earlier result: costs.txt, with sources.pgm or one mosaic or both. A lone file, a second mosaic, a link, a subfolder or any other file, even a Mac's .DS_Store, gives exit code 3.
+- Each line of an earlier costs.txt has to be one that a run could print, byte for byte, and only the last is the mosaic's. The lines aren't compared with each other, and the pictures' headers may have any maximum.
 - `--replace` gives exit code 3 if one of the run's own pictures, or its marks, is a file of the earlier result.
 - With `--replace`, `--out` has to end in the folder's own name. A link to it, or `.`, gives exit code 3.
 - Wrong input and refusals are reported before anything that's wrong with `--out`.

@@ -42,6 +42,7 @@ It prints:
 - **Marks** are optional. Run once without them, paint the features on a black layer over that mosaic, and save the layer as a PGM or PPM file. A run takes one such file, so merge any layers first. Every pixel that isn't black is protected, and pixels that touch, even at a corner, are one feature. Paint generously, since a feature sits a little differently in each picture. Some picture has to *hold* each feature, by having all of it within its columns and its tier's rows. So a fault that runs down through several tiers has to be painted in pieces that don't touch.
 - **`--out`** names a folder that doesn't exist yet, unless you give `--replace`. It gets mosaic.ppm (or mosaic.pgm), sources.pgm, in which each pixel is the number of its picture from 1, and costs.txt.
 - **`--replace`** lets `--out` be a folder that holds an earlier result, or is empty. The pictures, marks and tiers may all differ from last time. The whole folder is swapped for a new one, so if it holds anything else, or a file that the run reads, the run names that file and changes nothing. A run that's refused, is given wrong input or can't save leaves the earlier result as it was. But if the disk fails at the swap and goes on failing, the folder may hold either result, and the message says so.
+- **An earlier result** has a costs.txt with nothing but lines that a run prints, ending with the mosaic's. Its mosaic and its map, of which one may be missing, have headers just as a run writes them (raw, with no comment), with that line's width and height. **An edit that passes this rule, such as one to pixels alone, is lost,** so save retouched pictures somewhere else.
 - **A seam's cost** adds up the difference in brightness between the pictures, on both sides of each pixel edge that it runs along.
 
 The exit code is 1 if a join is refused because no picture holds all of a feature, 2 for wrong input, and 3 if the result can't be saved or printed.

@@ -10,7 +10,7 @@ import system
 import ./grid { Grid }
 import ./netpbm
 import ./out_folder
-import ./picture { Picture, Pixel }
+import ./picture { Kind, Picture, Pixel }
 import ./report
 import ./strip { Placed }
 import ./tiers { Joined }
@@ -182,6 +182,24 @@ fn check_replaceable(out: Path, inputs: [Path]) {
     if io.stat_no_follow(file)?.kind != :file { fail InTheWay.stranger(name) }
     for input in inputs {
       if io.is_same_file(input, file) { fail InTheWay.input(name) }
+    }
+  }
+
+  if not names.is_empty() { check_contents(out, names) }
+}
+
+// Fails unless the costs and the pictures' headers are as a run writes them, for one size of
+// mosaic.
+fn check_contents(out: Path, names: [Text]) {
+  (width, height) = report.mosaic_size(io.read("{out}/{out_folder.costs_name}"))
+    else fail InTheWay.stranger(out_folder.costs_name)
+  for name in names {
+    if name == out_folder.costs_name { continue }
+    var start = List.filled(netpbm.max_header_size, u8(0))
+    size = io.open("{out}/{name}").read_at(0, edit start)
+    kind: Kind = if name == out_folder.mosaic_name(:color) { :color } else { :gray }
+    if not netpbm.has_encoded_header(start[..size], kind, width, height) {
+      fail InTheWay.stranger(name)
     }
   }
 }

@@ -206,17 +206,31 @@ pub spec fn header(picture: Picture) -> [u8] {
     + "\n"
 }
 
-// Writes the format P5 or P6.
-pub fn encode(picture: Picture) -> List<u8> {
-  claim result == header(picture) + raster(picture, picture.pixels.height)
-
-  Picture { format, pixels } = picture
+fn encode_header(format: Format, width: Int, height: Int) -> Text {
   version = match format.kind {
     :gray => "P5"
     :color => "P6"
   }
 
-  var file = concat(["{version}\n{pixels.width} {pixels.height}\n{format.max_sample}\n"])
+  "{version}\n{width} {height}\n{format.max_sample}\n"
+}
+
+// No header that `encode` writes is longer, since an Int has at most 19 digits.
+pub const max_header_size = 49
+
+// Whether a file begins just as `encode` begins a picture of this kind and size, at some depth.
+pub fn has_encoded_header(file: [u8], kind: Kind, width: Int, height: Int) -> Bool {
+  maximum = file.split('\n').get(2)?.parse_digits(10) else return false
+  1 <= maximum <= 65_535
+    and file.starts_with(encode_header(Format { kind, max_sample: u16(maximum) }, width, height))
+}
+
+// Writes the format P5 or P6.
+pub fn encode(picture: Picture) -> List<u8> {
+  claim result == header(picture) + raster(picture, picture.pixels.height)
+
+  Picture { format, pixels } = picture
+  var file = concat([encode_header(format, pixels.width, pixels.height)])
   for y in 0..pixels.height {
     invariant file == header(picture) + raster(picture, y)
 

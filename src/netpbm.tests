@@ -144,3 +144,19 @@ test "a sample that's out of range is refused, and so is a second picture" {
   ) fails :bad_sample
   expect decode("P2 1 1 9 1\nP2 1 1 9 1") fails :extra_data
 }
+
+test "a header is known just as it's written, with its kind and size" {
+  expect has_encoded_header(each("P6\n5 3\n1\n", "P6\n5 3\n65535\n#"), :color, 5, 3)
+  other = each("P5\n5 3\n9\n", "P3\n5 3\n9\n", "P6\n3 5\n9\n", "P6 5 3 9\n", "P6\n5 3\n9", "")
+  expect not has_encoded_header(other, :color, 5, 3)
+}
+
+test "a header's maximum has to be one that's written" {
+  expect not has_encoded_header("P5\n5 3\n{each("0", "09", "65536", "9 ", "9\r")}\n", :gray, 5, 3)
+}
+
+expect encode_header(
+  Format { kind: :gray, max_sample: 65_535 },
+  Int.max_value(),
+  Int.max_value(),
+).size == max_header_size

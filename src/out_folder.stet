@@ -15,10 +15,13 @@ pub fn find_stranger(names: [Text]) -> Size? {
     }
   }
 
+  claim if result is none and names.size > 0 { names.has("costs.txt") }
+
   known = [mosaic_name(:gray), mosaic_name(:color), Text(map_name), Text(costs_name)]
   if names.find_where(name => not known.has(name)) is some(index) { return index }
 
-  // A photograph could have such a name too. But a result isn't one file, and has one mosaic.
-  if names.size == 1 { return 0 }
+  // A photograph could have such a name too. But a result has its costs, at least one picture, and
+  // no second mosaic.
+  if names.size == 1 or (names.size > 1 and not names.has(Text(costs_name))) { return 0 }
   if names.has(mosaic_name(:gray)) { names.find(mosaic_name(:color)) } else { none }
 }

@@ -32,7 +32,11 @@ pub fn costs(wall: Wall, joined: Joined) -> Text {
   }
 
   text.add(join_lines("tiers", 1, joined.tier_joins))
-  text + "mosaic: {wall.width} by {wall.height} at {wall.left},{wall.top}\n"
+  text + mosaic_line(wall.width, wall.height, wall.left, wall.top)
+}
+
+fn mosaic_line(width: Int, height: Int, left: Int, top: Int) -> Text {
+  "mosaic: {width} by {height} at {left},{top}\n"
 }
 
 // The joins are of pictures or of tiers, which are numbered from `first`.
@@ -45,4 +49,31 @@ fn join_lines(parts: Str, first: Int, joins: [Join]) -> Text {
   }
 
   text
+}
+
+// The mosaic's width and height, if a file has nothing but lines that `costs` could have written.
+// Each line is written again from its numbers, and has to come out the same.
+pub fn mosaic_size(file: [u8]) -> (Size, Size)? {
+  text = try file.utf8()
+  var lines = (try text.strip_suffix("\n")).split('\n').map(line => "{line}\n")
+  last = try lines.pop()
+  [width, height, left, top] = numbers_in(last) else return none
+  if last != mosaic_line(width, height, left, top) or not lines.all(is_join_line) { return none }
+  (try Size.of(width), try Size.of(height))
+}
+
+fn is_join_line(line: Str) -> Bool {
+  [first, second, new_cost, old_cost] = numbers_in(line) else return false
+  parts = if line.starts_with("tiers") { "tiers" } else { "pictures" }
+  join = Join { old_cost, is_old_legal: line.contains("legal"), new_cost }
+  0 <= first < second
+    and new_cost >= 0
+    and old_cost >= 0
+    and line == join_lines(parts, first, [join])
+}
+
+const separators = ascii_set(" ,:\n")
+
+fn numbers_in(line: Str) -> List<Int> {
+  line.split_in(separators).filter_map(word => word.to_int())
 }
