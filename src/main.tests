@@ -693,6 +693,7 @@ test "--replace takes neither a photograph nor a link for its folder" with scena
   })
 }
 
+const north = "P2 1 1 9  7\n"
 const wider = "west --at 0,0 east --at 2,0"
 
 test "whatever fails, the folder holds the earlier result or the new one" with scenarios {
@@ -803,6 +804,34 @@ test "a photograph that's put in the folder while the new files are written is k
       main_host().run_function(() => io.remove("out/north") catch e { panic("{e}") })
       expect files_in("out") == earlier
       if is_written == true { break }
+    }
+  })
+}
+
+test "a photograph that arrives after the new costs are written is kept" with scenarios {
+  with_pictures(() => {
+    expect run_command("{both} --out out").exit_code == 0
+    var operation = 0
+    loop {
+      operation += 1
+      (_, has_arrived) = sim.pause_at_file_operation(
+        operation,
+        1m,
+        () => run_command("{wider} --out out --replace"),
+        _ => {
+          is_written = all_files().any((_, file) => file.contains("mosaic: 7 by 1"))
+          if is_written { write_file("out/north.pgm", north) }
+          is_written
+        },
+      )
+
+      if has_arrived is none { break }
+      if has_arrived == true {
+        expect read_file("out/north.pgm") == north
+        remove_file("out/north.pgm")
+      }
+
+      expect run_command("{both} --out out --replace").exit_code == 0
     }
   })
 }
