@@ -209,6 +209,9 @@ fn check_contents(out: Path, names: [Text]) {
 fn save(options: Options, wall: Wall, joined: Joined) {
   claim before file_trees.save_tree_with(_, tree, _) { tree.replace_target == options.replace }
 
+  // A save that replaces a folder deletes all that's in it by then, so none may ever go through.
+  claim every file_trees.save_tree_with(_, tree, _) returned _ { not tree.replace_target }
+
   out = options.out.path()
   map = report.source_map(joined.sources, u16(wall.picture_count()))
   tree = system.TreeOptions {

@@ -835,3 +835,49 @@ test "a photograph that arrives after the new costs are written is kept" with sc
     }
   })
 }
+
+// What's at `out` before a run.
+type Start = result | empty | missing
+
+// Clears the machine of all that runs have saved, and sets `out` up.
+fn begin_with(start: Start) {
+  main_host().run_function(() => {
+    {
+      io.remove_tree("out")
+      if start == :empty { io.make_folders("out") }
+    } catch e {
+      panic("{e}")
+    }
+  })
+
+  if start == :result { expect run_command("{both} --out out").exit_code == 0 }
+}
+
+// The paths of a file, of one in a folder, and of some that could pass for a run's own.
+const arrivals = ["north.pgm", "day2/mosaic.pgm", ".north", "mosaic.pgm.new"]
+
+test "whatever arrives at whatever moment is kept, beside one whole result" with scenarios {
+  set_time_limit(120s)
+  start = each(Start.all)
+  with_pictures(() => {
+    expect run_command("{wider} --out fresh").exit_code == 0
+    var operation = 0
+    loop {
+      operation += 1
+      begin_with(start)
+      earlier = files_in("out")
+      (result, arrival) = sim.pause_at_file_operation(
+        operation,
+        1m,
+        () => run_command("{wider} --out out --replace"),
+        _ => for path in arrivals { write_file("out/{path}", north) },
+      )
+
+      if arrival is none { break }
+      expect result.exit_code is 0 | 3
+      var expected = if result.exit_code == 0 { files_in("fresh") } else { earlier }
+      for path in arrivals { expected[path] = copy north.bytes }
+      expect files_in("out") == expected
+    }
+  })
+}
