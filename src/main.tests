@@ -881,3 +881,71 @@ test "whatever arrives at whatever moment is kept, beside one whole result" with
     }
   })
 }
+
+// A local disk, a network share, and a memory card.
+type DiskKind = ext4 | nfs | exfat
+
+fn use_disk(kind: DiskKind) {
+  main_host().edit_disk(disk => {
+    disk.supports_swaps = kind == :ext4
+    disk.supports_new_renames = kind == :ext4
+    disk.supports_links = kind != :exfat
+  })
+}
+
+// The files in `out` that aren't hidden.
+fn shown_files() -> Map<Text, List<u8>> {
+  var files = files_in("out")
+  files.retain((path, _) => not path.starts_with("."))
+  files
+}
+
+fn is_among(files: Map<Text, List<u8>>, all: Map<Text, List<u8>>) -> Bool {
+  files.all((name, file) => all.get(name) == file)
+}
+
+// What the exit code and the message say of the earlier result has to be so.
+fn expect_true_report(
+  result: CommandResult,
+  earlier: Map<Text, List<u8>>,
+  fresh: Map<Text, List<u8>>,
+) {
+  shown = shown_files()
+  expect result.exit_code is 0 | 3
+  expect is_among(shown, earlier) or is_among(shown, fresh)
+  if result.exit_code == 0 {
+    expect shown == fresh
+  } else if result.stderr.cut_text("the hidden folder \"") is (_, some(rest)) {
+    hidden = files_in(rest.cut('"').0)
+    expect earlier.all((name, file) => hidden.get(name) == file or shown.get(name) == file)
+  } else if result.stderr.contains("may hold the earlier result or the new one") {
+    expect shown == earlier or shown == fresh
+  } else {
+    expect shown == earlier
+  }
+}
+
+test "however long the disk fails, the run says truly where the earlier result is" with scenarios {
+  set_time_limit(120s)
+  kind = each(DiskKind.all)
+  failures = each(2, 3, 1000)
+  with_pictures(() => {
+    use_disk(kind)
+    expect run_command("{wider} --out fresh").exit_code == 0
+    var step = 0
+    loop {
+      expect run_command("{both} --out out --replace").exit_code == 0
+      earlier = files_in("out")
+      expect earlier.size == 3
+      main_host()
+        .edit_disk(disk => { disk.failing_changes = [step] + List.filled(failures - 1, 0) })
+      result = run_command("{wider} --out out --replace")
+      left = main_host().edit_disk(disk => replace(edit disk.failing_changes, []).size)
+      expect_true_report(result, earlier, files_in("fresh"))
+      if left == failures { break }
+      step += 1
+    }
+
+    expect step > 3
+  })
+}
