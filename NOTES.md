@@ -1,19 +1,14 @@
 # Notes
 
-## Open questions about the spec
-These were decided here. The owner may want another answer.
-- **What if the disk fails just as the folders are swapped?** The earlier result may be gone by then, so the run saves once more. If that fails too, nothing could put the earlier one back, and rule 8 can't be promised. The exit code is 3, and the message says that the folder may hold either result.
-- **May files be put in the folder while a run replaces it?** They shouldn't be. The folder is checked once the new files are written, so one that arrives by then is safe. One that arrives in the moment after that, while they're synced, is deleted with the old folder, in spite of rule 6.
-
 ## Rules that must always hold
 1. Every pixel of the mosaic is copied unchanged from one picture, from the same place on the wall.
 2. The map names the picture that each pixel really came from.
 3. A marked feature comes entirely from one picture, even where four meet, or the run is refused.
 4. A run is refused for a feature only if no picture holds it, within the picture's columns and its tier's rows.
 5. No new seam, within or between tiers, costs more than a legal old seam.
-6. A run never damages my photographs, and never leaves a mosaic beside another run's map.
+6. A run never damages my photographs. It deletes nothing but an earlier result and its own leftovers, whatever arrives in the folder meanwhile, and never leaves a mosaic beside another run's map.
 7. After a run that succeeds, the mosaic, the map and the costs are just those that the same command would save in a new folder.
-8. A run that's refused, is given wrong input or can't save leaves the earlier result as it was.
+8. A run that's refused or is given wrong input leaves the earlier result as it was. So does one that can't save (exit code 3), or its message warns that it may not have, and names any hidden folder that holds it.
 
 ## Other rules that a user would notice
 - A tier has only the rows that its pictures share, and may be one picture. Its rows have to start and end lower than those of the tier before, and share at least one row with them.
@@ -41,4 +36,8 @@ These were decided here. The owner may want another answer.
 - With `--replace`, `--out` has to end in the folder's own name. A link to it, or `.`, gives exit code 3.
 - Wrong input and refusals are reported before anything that's wrong with `--out`.
 - If the costs can't be printed, the saved folder stays.
-- A run that's killed while it saves may leave the hidden folder .partial-tree-of-NAME beside `--out`. The next save to that name removes it. On a disk that can't swap two folders, such as exFAT or a network share, a kill can also leave `--out` missing, and the next save puts it back first.
+- `--replace` keeps the folder itself, with its permissions, and replaces only the result's files.
+- A file that arrives while the new files are written gives exit code 3. One that arrives later is left beside the new result, and stops the next `--replace`.
+- A run that's killed while it saves may leave the hidden folder .partial-tree-of-NAME beside `--out`, which the next save removes. With `--replace` it may also leave .seams-new and .seams-earlier inside `--out`.
+- The next `--replace` first puts the earlier result back, unless all of the killed run's files were in place. Anything in those two hidden folders that hasn't a result's name gives exit code 3, and is kept.
+- If the new result is saved but the hidden folders can't be removed, the run warns and gives exit code 0.

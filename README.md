@@ -41,7 +41,8 @@ It prints:
 - **Tiers** each have the rows that their pictures share. Without `--tiers` there's one. Each has to start and end lower than the one before, and share a row with it. The mosaic has the columns that all tiers share, and the last line gives its width, height and top left place on the wall. Each tier is joined from left to right, and then the tiers from the top down, with the old module turned on its side.
 - **Marks** are optional. Run once without them, paint the features on a black layer over that mosaic, and save the layer as a PGM or PPM file. A run takes one such file, so merge any layers first. Every pixel that isn't black is protected, and pixels that touch, even at a corner, are one feature. Paint generously, since a feature sits a little differently in each picture. Some picture has to *hold* each feature, by having all of it within its columns and its tier's rows. So a fault that runs down through several tiers has to be painted in pieces that don't touch.
 - **`--out`** names a folder that doesn't exist yet, unless you give `--replace`. It gets mosaic.ppm (or mosaic.pgm), sources.pgm, in which each pixel is the number of its picture from 1, and costs.txt.
-- **`--replace`** lets `--out` be a folder that holds an earlier result, or is empty. The pictures, marks and tiers may all differ from last time. The whole folder is swapped for a new one, so if it holds anything else, or a file that the run reads, the run names that file and changes nothing. A run that's refused, is given wrong input or can't save leaves the earlier result as it was. But if the disk fails at the swap and goes on failing, the folder may hold either result, and the message says so.
+- **`--replace`** lets `--out` be a folder that holds an earlier result, or is empty. The pictures, marks and tiers may all differ from last time. If the folder holds anything else, or a file that the run reads, the run names that file and changes nothing. Whatever arrives there during a run, under any name but a result's, is kept: the run either succeeds and leaves it, or gives exit code 3.
+- **A run that fails** leaves the earlier result as it was, or says that it may not have. If the disk keeps failing, the folder may hold either result, or the earlier one may be left in the hidden folder .seams-earlier inside `--out`, and the message says which. A kill, Ctrl-C or a power cut can leave a result with files missing, but never with files of two runs. In each case, the next run with `--replace` clears up.
 - **An earlier result** has a costs.txt with nothing but lines that a run prints, ending with the mosaic's. Its mosaic and its map, of which one may be missing, have headers just as a run writes them (raw, with no comment), with that line's width and height. **An edit that passes this rule, such as one to pixels alone, is lost,** so save retouched pictures somewhere else.
 - **A seam's cost** adds up the difference in brightness between the pictures, on both sides of each pixel edge that it runs along.
 
@@ -60,8 +61,8 @@ Three tiers of four 12-megapixel pictures that overlap by a third take about 25 
 - **Costs.** Each join's two costs are the true costs of the seam that it drew on the map and of the old module's seam. Both are measured on the same scores, which compare the new picture or tier with the mosaic so far. A seam's cost includes any part that a later picture covers, or that's in columns which the mosaic drops.
 - **Legal seams.** Within a tier, a seam is called legal just when it splits no feature that the tier holds. Between tiers, it's called legal just when it leaves whole every feature that's held in the tiers so far, the new one included.
 - **Files.** A raw (P5, P6) file's pixels are read unchanged and in order, provided that its header was read rightly. A picture is written as its header and then its pixels in order. The map numbers the pictures from 1.
-- **Saving.** The only way that the program changes files is by asking Stet's library to save a whole folder. Its saving routine is given the mosaic of the pictures and marks that were read, and never asks to replace a folder without `--replace`.
-- **Replacing.** With `--replace`, that routine lists a folder first, and goes on only if it's missing, or has no names but mosaic.pgm, mosaic.ppm, sources.pgm and costs.txt. **That doesn't prove that nothing of yours is lost.** Your own files under those names, edits to the earlier result, and a file that arrives just after the listing can all be deleted without a warning.
+- **Saving.** The saving routine is given the mosaic of the pictures and marks that were read. Without `--replace`, the only change that it asks for is that Stet's library save a new folder. No save by that library ever replaces a folder.
+- **Replacing.** In a folder that's there already, the program removes, moves or overwrites only what's named mosaic.pgm, mosaic.ppm, sources.pgm or costs.txt, there or in its two hidden folders. It removes no folder but those two, and asks for that only if they're empty. That a file under such a name is really an earlier result's is only tested.
 
 **Checked on every join.** The searches and the C module aren't proved, so the program checks their answers, and stops without saving if one is wrong. It's proved that a new seam which passes:
 - is legal;
@@ -76,10 +77,12 @@ Each of the C module's scores is checked to be the difference in brightness, and
 - That what's read from each file is handed on unchanged.
 - Reading a file's header, and so where its pixels start, refusing a file in which that's unclear, and reading plain (P2, P3) files.
 - That each saved file gets the right contents, for up to 65,535 pictures, and the text of the costs, of the mosaic's size and place, and of every message.
-- That no folder is replaced except through the saving routine, and that the folder which it lists is `--out`.
-- That `--replace` takes an earlier result, and stops at a lone file, a second mosaic, a link, a subfolder or one of the run's inputs.
-- That Stet's library overwrites nothing without `--replace`, and that the output folder appears or is replaced whole or not at all, through kills, power cuts and a second run at the same time.
+- That the folder which is saved or changed is `--out`.
+- That `--replace` takes an earlier result, and stops at a lone file, a second mosaic, a link, a subfolder, one of the run's inputs, or costs or a header that don't fit. Random edits are judged by a plain model of that rule.
+- That Stet's library overwrites nothing, and that a new folder appears whole or not at all.
+- That a file or a folder which arrives at any step of a save is kept.
+- That two results are never mixed, through kills, power cuts, a failing disk and a second run at the same time, and that the next run clears up. The tests include disks that can't swap folders or make links.
 - That a replaced folder holds just what a new one would.
-- That the earlier result stays as it was if a run is refused, is given wrong input, or can't save because the disk is full or one file operation fails.
+- That the earlier result stays as it was if a run is refused, is given wrong input or can't save, or else that the message says truly where it is.
 
 `stet prove --list-claims` lists the claims themselves. The main ones are on `assemble` in src/tiers.stet for the whole wall, and in src/mosaic.stet for one tier. Their terms are defined in src/tier_rules.stet and src/mosaic_rules.stet.

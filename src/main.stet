@@ -22,13 +22,26 @@ claim never uses files except [
   files.read,
   file_trees.save_tree_with,
   file_trees.TreeWriter.add_file,
+  io.sync_parent,
+  replace_files,
 ]
 
-// A run saves durably, and only tries again if it's replacing a folder.
-claim before file_trees.save_tree_with(_, options, _) {
-  options.durable
-    and not options.allow_empty_target
-    and (options.replace_target or not file_trees.save_tree_with called)
+claim before file_trees.save_tree_with(_, tree, _) { tree.durable and not tree.allow_empty_target }
+
+// Whatever is in the folder, and whenever it arrived, nothing is removed, moved or overwritten
+// under any name but a result's.
+claim before io.Folder.remove(_, path, _) { is_result_path(path) }
+claim before io.Folder.rename(_, from, to, _, _) { is_result_path(from) and is_result_path(to) }
+claim before io.Folder.rename_new(_, from, _, _, _) { is_result_path(from) }
+
+claim before io.Folder.remove_folder_if_empty(_, path, _) {
+  path is ".seams-new" | ".seams-earlier"
+}
+
+spec fn is_result_path(path: Str) -> Bool {
+  any prefix in ["", ".seams-new/", ".seams-earlier/"] {
+    any name in ["mosaic.pgm", "mosaic.ppm", "sources.pgm", "costs.txt"] { path == prefix + name }
+  }
 }
 
 // Joins overlapping PGM or PPM pictures of a trench wall, given from left to right, a tier at a

@@ -696,13 +696,6 @@ test "--replace takes neither a photograph nor a link for its folder" with scena
 const north = "P2 1 1 9  7\n"
 const wider = "west --at 0,0 east --at 2,0"
 
-test "whatever fails, the folder holds the earlier result or the new one" with scenarios {
-  with_pictures(() => {
-    expect run_command("{both} --out out").exit_code == 0
-    check_all_or_nothing("{wider} --out out --replace")
-  })
-}
-
 test "two runs that replace one folder at once don't mix their results" with scenarios {
   has_result = each(false, true)
   with_pictures(() => {
@@ -728,8 +721,8 @@ fn replace_with_each_fault(
     set_fault(step)
     result = run_command("{wider} --out out --replace")
     was_met = clear_fault()
-    expect files_in("out") == earlier or files_in("out") == files_in("fresh")
-    judge(result, if files_in("out") == earlier { :earlier } else { :new })
+    expect shown_files() == earlier or shown_files() == files_in("fresh")
+    judge(result, if shown_files() == earlier { :earlier } else { :new })
     if not was_met { break }
     step += 1
   }
@@ -746,7 +739,10 @@ test "a run that can't save leaves the earlier result, whichever call fails" wit
     replace_with_each_fault(
       step => main_host().edit_disk(disk => { disk.failing_calls = [step] }),
       () => main_host().edit_disk(disk => replace(edit disk.failing_calls, []).is_empty()),
-      (result, held) => { expect (result.exit_code == 0) == (held == :new) },
+      (result, held) => {
+        expect (result.exit_code == 0) == (held == :new)
+        expect files_in("out") == shown_files()
+      },
     )
   })
 }
@@ -796,7 +792,7 @@ test "a photograph that's put in the folder while the new files are written is k
         () => run_command("{wider} --out out --replace"),
         _ => {
           write_file("out/north", "P2 1 1 9  7")
-          files_in(".partial-tree-of-out").any((path, _) => path.ends_with("/costs.txt"))
+          read_file("out/.seams-new/costs.txt") is not none
         },
       )
 
@@ -947,5 +943,94 @@ test "however long the disk fails, the run says truly where the earlier result i
     }
 
     expect step > 3
+  })
+}
+
+// Expects a run to leave nothing but its result, in `out` or beside it, and that to last.
+fn expect_cleared_up() {
+  expect run_command("{wider} --out out --replace").exit_code == 0
+  expect all_files().keys().filter(path => path.starts_with(".") or path.contains("/.")) == []
+  scenarios.power_loss()
+  expect files_in("out") == files_in("fresh")
+}
+
+test "whatever fails in two runs, no results are mixed, and the next run clears up" with scenarios {
+  set_time_limit(120s)
+  (kind, start) =
+    each((DiskKind.ext4, Start.result), (:nfs, :result), (:exfat, :empty), (:ext4, :missing))
+  with_pictures(() => {
+    use_disk(kind)
+    expect run_command("{wider} --out fresh").exit_code == 0
+    begin_with(start)
+    earlier = files_in("out")
+    simulate(
+      () => for turn in 0..2 {
+        result = run_command("{wider} --out out --replace")
+        expect is_among(shown_files(), earlier) or is_among(shown_files(), files_in("fresh"))
+        if result.exit_code == 0 {
+          expect shown_files() == files_in("fresh")
+          break
+        }
+      }
+    )
+
+    expect_cleared_up()
+  })
+}
+
+// Replaces a result again and again, and kills each run one step later, until one gets to its end.
+fn kill_at_each_step(then: fn(Map<Text, List<u8>>)) {
+  expect run_command("{wider} --out fresh").exit_code == 0
+  var operation = 0
+  loop {
+    operation += 1
+    begin_with(:result)
+    earlier = files_in("out")
+    (_, kill) = sim.pause_at_file_operation(
+      operation,
+      1m,
+      () => run_command("{wider} --out out --replace"),
+      caller => sim.kill(caller),
+    )
+
+    if kill is none { break }
+    then(earlier)
+  }
+}
+
+test "after a kill, a run that can't save still leaves one whole result" with scenarios {
+  set_time_limit(120s)
+  kind = each(DiskKind.all)
+  with_pictures(() => {
+    use_disk(kind)
+    kill_at_each_step(earlier => {
+      expected = if shown_files() == files_in("fresh") { files_in("fresh") } else { copy earlier }
+      main_host().edit_disk(disk => { disk.syncs_before_failure = 0 })
+      expect run_command("west --at 0,0 east --at 3,0 --out out --replace").exit_code == 3
+      main_host().edit_disk(disk => { disk.syncs_before_failure = none })
+      expect shown_files() == expected
+      expect_cleared_up()
+    })
+  })
+}
+
+test "after a kill, a file of the user's stops the next run, even among the hidden ones"
+    with scenarios {
+  set_time_limit(120s)
+  path = each("north.pgm", ".seams-new/north.pgm", ".seams-earlier/north.pgm", "costs.txt")
+  with_pictures(() => kill_at_each_step(_ => {
+    write_file("out/{path}", north)
+    earlier = files_in("out")
+    expect run_command("{wider} --out out --replace").stderr
+      == "seams: can't save \"out\": that would delete {path}, which {not_a_result}\n"
+    expect files_in("out") == earlier
+  }))
+}
+
+test "a run doesn't delete a hidden file that it reads" with scenarios {
+  path = each(".seams-new/mosaic.pgm", ".seams-earlier/mosaic.pgm")
+  with_pictures(() => {
+    write_file("out/{path}", "P5\n5 1\n9\n\u{1}\u{1}\u{1}\u{1}\u{1}")
+    expect_kept("out/{path} --at 0,0 east --at 1,0", path, "this run reads")
   })
 }

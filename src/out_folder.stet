@@ -6,6 +6,9 @@ pub const costs_name = "costs.txt"
 
 pub fn mosaic_name(kind: Kind) -> Text { "mosaic.{kind.extension}" }
 
+// Every name that a result's file can have, with the costs first.
+pub const result_names: List<Text> = [costs_name, mosaic_name(:gray), mosaic_name(:color), map_name]
+
 // Given the names in a folder, finds one that may be the user's own, and not an earlier result's.
 pub fn find_stranger(names: [Text]) -> Size? {
   claim if result is some(index) { index < names.size }
@@ -17,8 +20,7 @@ pub fn find_stranger(names: [Text]) -> Size? {
 
   claim if result is none and names.size > 0 { names.has("costs.txt") }
 
-  known = [mosaic_name(:gray), mosaic_name(:color), Text(map_name), Text(costs_name)]
-  if names.find_where(name => not known.has(name)) is some(index) { return index }
+  if names.find_where(name => not result_names.has(name)) is some(index) { return index }
 
   // A photograph could have such a name too. But a result has its costs, at least one picture, and
   // no second mosaic.

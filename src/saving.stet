@@ -1,7 +1,38 @@
 // Saves a result in a new folder, or in place of an earlier one.
+//
+// A new folder appears whole or not at all. One that's there already is never swapped or removed,
+// since a photograph could arrive in it at any moment. Only a result's files move, one at a time:
+// 1. The new ones are written in a hidden folder.
+// 2. The earlier ones move to another, with the costs last.
+// 3. The new ones take their place, with the costs first.
+// 4. The earlier ones are removed, with the costs last.
+// So the folder never shows files of two results, and the costs tell how far a killed run got.
 part of main
 
-// A file that keeps its folder from being replaced.
+// Where a result's files may be, in the folder that --out names.
+table Place | folder: Str      | prefix: Str {
+  shown     | ""               | ""
+  new       | ".seams-new"     | ".seams-new/"
+  earlier   | ".seams-earlier" | ".seams-earlier/"
+}
+
+// A result's files in one place, with the costs first.
+fn files_at(out: io.Folder, place: Place) -> List<Text> {
+  claim if succeeds {
+    every name in result { out_folder.result_names.has(name) }
+  }
+
+  if out.stat(place.folder)?.kind != :folder { return [] }
+  listed = out.list_names(place.folder)
+  var names = List<Text>()
+  for name in out_folder.result_names {
+    if listed.has(name) and out.stat(place.prefix + name)?.kind == :file { names.push(name) }
+  }
+
+  names
+}
+
+// A file that keeps a result from being replaced.
 type InTheWay = stranger(Text) | input(Text)
 
 InTheWay is Shown {
@@ -13,38 +44,60 @@ InTheWay is Shown {
   }
 }
 
-// Replacing a folder deletes all that's in it. So this fails unless that's just an earlier result,
-// which isn't among this run's inputs under any name.
-fn check_replaceable(out: Path, inputs: [Path]) {
-  claim if succeeds {
-    io.list_names failed io.Error { reason: :missing, .. } or out_folder.find_stranger returned none
-  }
+// Fails unless the folder has just an earlier result, and what a killed run may have left.
+fn check_names(out: io.Folder) {
+  claim if succeeds { out_folder.find_stranger never returned some(_) }
 
-  claim before out_folder.find_stranger(names) { io.list_names returned names }
-  claim if succeeds { io.is_same_file never returned true }
-
-  names = io.list_names(out) catch io.Error { reason: :missing, .. } { return }
-  if out_folder.find_stranger(names) is some(index) { fail InTheWay.stranger(names[index]) }
-  for name in names {
-    file: Path = "{out}/{name}"
-    if io.stat_no_follow(file)?.kind != :file { fail InTheWay.stranger(name) }
-    for input in inputs {
-      if io.is_same_file(input, file) { fail InTheWay.input(name) }
+  var names = out.list_names(), has_leftovers = false
+  for place in [Place.new, :earlier] {
+    if out.stat(place.folder)?.kind != :folder { continue }
+    has_leftovers = true
+    names.retain(name => name != place.folder)
+    own = files_at(out, place)
+    for name in out.list_names(place.folder) {
+      if not own.has(name) { fail InTheWay.stranger(place.prefix + name) }
     }
   }
 
-  if not names.is_empty() { check_contents(out, names) }
+  is_half_moved = has_leftovers and names == [out_folder.costs_name]
+  if not is_half_moved and out_folder.find_stranger(names) is some(index) {
+    fail InTheWay.stranger(names[index])
+  }
+
+  for name in names {
+    if out.stat(name)?.kind != :file { fail InTheWay.stranger(name) }
+  }
 }
 
-// Fails unless the costs and the pictures' headers are as a run writes them, for one size of
+fn leads_to(path: Path, file: io.Stat) -> Bool {
+  io.stat(path) is some(found) and found.is_same_file(file)
+}
+
+// Fails if a file that would be deleted is among this run's inputs, under any name.
+fn check_inputs(out: io.Folder, inputs: [Path]) {
+  claim if succeeds { leads_to never returned true }
+
+  for place in Place.all {
+    for name in files_at(out, place) {
+      file = out.stat(place.prefix + name) else continue
+      for input in inputs {
+        if leads_to(input, file) { fail InTheWay.input(place.prefix + name) }
+      }
+    }
+  }
+}
+
+// Fails unless any costs and pictures' headers there are as a run writes them, for one size of
 // mosaic.
-fn check_contents(out: Path, names: [Text]) {
-  (width, height) = report.mosaic_size(io.read("{out}/{out_folder.costs_name}"))
-    else fail InTheWay.stranger(out_folder.costs_name)
-  for name in names {
-    if name == out_folder.costs_name { continue }
+fn check_contents(out: io.Folder, place: Place) {
+  names = files_at(out, place)
+  first = names.first() else return
+  if first != out_folder.costs_name { fail InTheWay.stranger(first) }
+  (width, height) =
+    report.mosaic_size(out.read(place.prefix + first)) else fail InTheWay.stranger(first)
+  for name in names[1..] {
     var start = List.filled(netpbm.max_header_size, u8(0))
-    size = io.open("{out}/{name}").read_at(0, edit start)
+    size = out.open(place.prefix + name).read_at(0, edit start)
     kind: Kind = if name == out_folder.mosaic_name(:color) { :color } else { :gray }
     if not netpbm.has_encoded_header(start[..size], kind, width, height) {
       fail InTheWay.stranger(name)
@@ -52,44 +105,210 @@ fn check_contents(out: Path, names: [Text]) {
   }
 }
 
-// The folder appears, or takes the old one's place, whole or not at all. So no mosaic can be left
-// beside another run's map.
-fn save(options: Options, wall: Wall, joined: Joined) {
-  claim before file_trees.save_tree_with(_, tree, _) { tree.replace_target == options.replace }
+// Repeats work that's safe to repeat, in case the disk's fault is a passing one.
+fn keep_trying<E>(work: fn() fails E) {
+  work() catch _ {
+    work() catch _ { work() }
+  }
+}
 
+// Keeps the order of two steps through a power cut. A disk that can't sync can often still move
+// files, so that's no reason to stop putting them back.
+fn sync_if_possible(out: io.Folder) {
+  for place in [Place.shown, :earlier] {
+    out.sync(place.folder) catch _ {}
+  }
+}
+
+// Removes the hidden folders, unless something else has been put in them.
+fn clear_up(out: io.Folder) {
+  for place in [Place.new, :earlier] {
+    for name in files_at(out, place).reversed() { out.remove(place.prefix + name) }
+    _ = out.remove_folder_if_empty(place.folder)
+  }
+}
+
+// Takes the new files out, and moves the earlier ones back. `was_empty` says that there were none.
+fn put_back(out: io.Folder, was_empty: Bool) {
+  // On a full disk, this makes room for the moves.
+  for name in files_at(out, :new) {
+    out.remove(Place.new.prefix + name, durable: false) catch _ {}
+  }
+
+  earlier = files_at(out, :earlier)
+  shown = files_at(out, :shown)
+  if was_empty
+      or earlier.has(out_folder.costs_name)
+      or (earlier.is_empty() and shown == [out_folder.costs_name]) {
+    check_contents(out, :shown)
+    for name in shown.reversed() {
+      out.remove(name, durable: false)
+      sync_if_possible(out)
+    }
+  }
+
+  for name in earlier {
+    hidden = Place.earlier.prefix + name
+    out.rename_new(hidden, name, durable: false) catch e {
+      // A move that was cut short can leave a file under both names.
+      if e.reason != :exists or out.read(hidden) != out.read(name) { fail e }
+    }
+
+    sync_if_possible(out)
+  }
+}
+
+// A failed save after which the earlier result may not be as it was.
+type NotAsItWas = hidden(folder: Text, cause: Text) | unsynced
+
+NotAsItWas is Shown {
+  fn text(self) -> Text {
+    match self {
+      :hidden(folder, cause) => "the files couldn't be put back ({cause}), "
+        + "so any earlier result may be partly or wholly in the hidden folder \"{folder}\""
+      :unsynced => "the disk keeps failing, so it may hold the earlier result or the new one"
+    }
+  }
+}
+
+fn undo(out: io.Folder, was_empty: Bool) {
+  keep_trying(() => put_back(out, was_empty)) catch e {
+    fail NotAsItWas.hidden(out.name_of(Place.earlier.folder), "{e}")
+  }
+
+  out.sync() catch _ { fail NotAsItWas.unsynced }
+  keep_trying(() => clear_up(out)) catch _ {}
+}
+
+// Undoes the work of a run that was cut off, unless all its files were in place. Once it had begun
+// to clear up they were, even if the user has since taken a picture away.
+fn recover(out: io.Folder) {
+  has_new = out.exists(Place.new.folder)
+  if not has_new and not out.exists(Place.earlier.folder) { return }
+  if files_at(out, :earlier).has(out_folder.costs_name)
+      and files_at(out, :shown).size >= if has_new { 3 } else { 2 } {
+    check_contents(out, :earlier)
+  } else {
+    undo(out, false)
+  }
+
+  clear_up(out)
+}
+
+fn each_file<E>(wall: Wall, joined: Joined, write: fn(Str, [u8]) fails E) {
+  write(out_folder.mosaic_name(wall.format.kind), netpbm.encode(joined.picture))
+  map = report.source_map(joined.sources, u16(wall.picture_count()))
+  write(out_folder.map_name, netpbm.encode(map))
+  write(out_folder.costs_name, report.costs(wall, joined))
+}
+
+fn replace_files(options: Options, wall: Wall, joined: Joined) {
+  proved require options.replace
+
+  claim never uses files except [
+    files.read,
+    io.sync_parent,
+    io.Folder.open_to_edit,
+    io.Folder.make_folders,
+    io.Folder.create_new,
+    io.Folder.rename,
+    io.Folder.rename_new,
+    io.Folder.remove,
+    io.Folder.remove_folder_if_empty,
+    io.Folder.sync,
+    io.File.add,
+    io.File.sync,
+  ]
+
+  // Nothing is changed until the folder has passed its checks.
+  claim before recover(_) {
+    check_names returned _ and check_inputs returned _ and check_contents returned _
+  }
+
+  claim before io.Folder.make_folders(_, _, _, _) { recover returned _ }
+
+  out = io.Folder.open_to_edit(options.out.path())
+  check_names(out)
+  check_inputs(out, options.inputs())
+  check_contents(out, :shown)
+  recover(out)
+
+  var was_empty = false
+  {
+    io.sync_parent(options.out.path())  // The run that made it may have been killed before this.
+    out.make_folders(Place.new.folder)
+    out.make_folders(Place.earlier.folder)
+    each_file(wall, joined, (name, bytes) => {
+      file = out.create_new(Place.new.prefix + name, none)
+      file.add(bytes)
+      file.sync()
+    })
+
+    check_names(out)  // Again, since writing takes a while.
+    earlier = files_at(out, :shown)
+    for name in earlier.reversed() { out.rename(name, Place.earlier.prefix + name) }
+    check_contents(out, :earlier)  // Again, now that nothing can take these files' names.
+
+    was_empty = earlier.is_empty()
+    mosaic_name = out_folder.mosaic_name(wall.format.kind)
+    for name in [out_folder.costs_name, mosaic_name, out_folder.map_name] {
+      out.rename_new(Place.new.prefix + name, name)
+    }
+  } catch e {
+    undo(out, was_empty)
+    if e is io.Error { reason, .. } { fail reason }
+    fail e
+  }
+
+  keep_trying(() => clear_up(out)) catch e {
+    io.print_error("seams: the mosaic is saved, but its hidden folders weren't removed: {e}")
+  }
+}
+
+fn tree_options(replace_target: Bool) -> system.TreeOptions {
+  system.TreeOptions { max_total_bytes: Size.largest(), mode: 0o666, replace_target }
+}
+
+type Abandoned {}
+
+// Keeps other runs out during `work`, even those on other machines, and refuses a file or a link.
+// The library does both for a save that would replace the folder, so this begins one, and then
+// abandons it.
+fn with_lock<E>(out: Path, work: fn() fails E) {
+  file_trees.save_tree_with(out, tree_options(true), (edit _) => {
+    work()
+    fail Abandoned {}
+  }) catch Abandoned(_) {}
+
+  // Otherwise a power cut could bring the lock's file back.
+  io.sync_parent(out) catch _ {}
+}
+
+fn save(options: Options, wall: Wall, joined: Joined) {
   // A save that replaces a folder deletes all that's in it by then, so none may ever go through.
   claim every file_trees.save_tree_with(_, tree, _) returned _ { not tree.replace_target }
 
   out = options.out.path()
-  map = report.source_map(joined.sources, u16(wall.picture_count()))
-  tree = system.TreeOptions {
-    max_total_bytes: Size.largest(),
-    mode: 0o666,
-    replace_target: options.replace,
+  file_trees.save_tree_with(out, tree_options(false), (edit folder) => {
+    each_file(wall, joined, (name, bytes) => folder.add_file(name, fill: add => add(bytes)))
+  }) catch e {
+    if not options.replace or e.code != "exists" { fail e }
+    with_lock(out, () => replace_files(options, wall, joined))
   }
-
-  file_trees.save_tree_with(out, tree, (edit folder) => {
-    claim if succeeds and options.replace { check_replaceable returned _ }
-
-    folder.add_file(
-      out_folder.mosaic_name(wall.format.kind),
-      fill: add => add(netpbm.encode(joined.picture)),
-    )
-    folder.add_file(out_folder.map_name, fill: add => add(netpbm.encode(map)))
-    folder.add_file(out_folder.costs_name, fill: add => add(report.costs(wall, joined)))
-
-    // This comes last, so that it sees what was put there while the files were being written.
-    if options.replace { check_replaceable(out, options.inputs()) }
-  })
 }
 
-// If the disk fails just as the folders are swapped, the earlier result may be gone already. So
-// this doesn't give up there, but saves again, from the start, since a failed sync can't be redone.
+// If the disk fails just as a new folder appears, it may not last. With --replace, this doesn't
+// give up there, but saves again, from the start, since a failed sync can't be redone.
 fn save_or_retry(options: Options, wall: Wall, joined: Joined) {
+  claim before file_trees.save_tree_with(_, _, _) {
+    options.replace or not file_trees.save_tree_with called
+  }
+
   save(options, wall, joined) catch e {
     if not (options.replace and e is error.Error { effect: :outcome_unknown, .. }) { fail e }
-    save(options, wall, joined) catch _ {
-      fail error.other("the disk keeps failing, so it may hold the earlier result or the new one")
+    save(options, wall, joined) catch again {
+      if again is NotAsItWas(_) { fail again }
+      fail NotAsItWas.unsynced
     }
   }
 }
