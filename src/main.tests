@@ -10,7 +10,7 @@ const both = "west --at 0,0 east --at 1,0"
 
 // In the four columns that overlap, the scores are 5, 0, 0 and 3.
 fn with_pictures(scene: fn()) {
-  files = [("west", "P2 5 1 9  1 1 1 1 1"), ("east", "P2 5 1 9  6 1 1 4 7")]
+  files = [("west", "P2 5 1 9  1 1 1 1 1\n"), ("east", "P2 5 1 9  6 1 1 4 7\n")]
   scenarios.run(main, autostart: false, files: files.map(x => (x.0, x.1.bytes)), scene)
 }
 
@@ -32,7 +32,7 @@ test "it saves the mosaic, the map and both costs" with scenarios {
 
 test "any color but black marks a feature, however dark" with scenarios {
   with_pictures(() => {
-    write_file("marks", "P3 6 1 255  0 0 0  0 0 0  0 0 1  255 0 0  0 0 0  0 0 0")
+    write_file("marks", "P3 6 1 255  0 0 0  0 0 0  0 0 1  255 0 0  0 0 0  0 0 0\n")
     costs = "pictures 1 and 2: new seam 3, old seam 0 (splits a feature)\nmosaic: 6 by 1 at 0,0\n"
     expect run_command("{both} --marks marks --out out") == CommandResult { stdout: costs }
     expect read_file_bytes("out/sources.pgm") == concat(["P5\n6 1\n2\n", [1, 1, 1, 1, 2, 2]])
@@ -43,7 +43,7 @@ test "the faintest paint in any one color marks a feature, at any depth" with sc
   (maximum, faint) = each((255, 1), (65_535, 1), (65_535, 256))
   paint = each("{faint} 0 0", "0 {faint} 0", "0 0 {faint}")
   with_pictures(() => {
-    write_file("marks", "P3 6 1 {maximum}  0 0 0  0 0 0  {paint}  {paint}  0 0 0  0 0 0")
+    write_file("marks", "P3 6 1 {maximum}  0 0 0  0 0 0  {paint}  {paint}  0 0 0  0 0 0\n")
     costs = "pictures 1 and 2: new seam 3, old seam 0 (splits a feature)\nmosaic: 6 by 1 at 0,0\n"
     expect run_command("{both} --marks marks --out out") == CommandResult { stdout: costs }
     expect read_file_bytes("out/sources.pgm") == concat(["P5\n6 1\n2\n", [1, 1, 1, 1, 2, 2]])
@@ -52,8 +52,8 @@ test "the faintest paint in any one color marks a feature, at any depth" with sc
 
 test "a second layer of marks is refused, so that the first isn't left unprotected" with scenarios {
   with_pictures(() => {
-    write_file("fault", "P2 6 1 1  0 0 1 1 0 0")
-    write_file("cobbles", "P2 6 1 1  1 0 0 0 0 0")
+    write_file("fault", "P2 6 1 1  0 0 1 1 0 0\n")
+    write_file("cobbles", "P2 6 1 1  1 0 0 0 0 0\n")
     expect_failure(
       "{both} --marks fault --marks cobbles",
       2,
@@ -68,7 +68,7 @@ test "the saved map names each of many pictures, in two bytes beyond 255" with s
   with_pictures(() => {
     var command = "", costs = ""
     for n in 1..=count {
-      write_file("p{n}", "P2 2 1 65535  {200 * n} {200 * n}")
+      write_file("p{n}", "P2 2 1 65535  {200 * n} {200 * n}\n")
       command.add("p{n} --at {n},0 ")
       if n > 1 {
         costs.add("pictures {n - 1} and {n}: new seam 400, old seam 400 (legal)\n")
@@ -97,10 +97,10 @@ fn saved_samples(path: Str, width: Int, maximum: Int) -> List<Int> {
 
 test "each join's line has its own costs, which can pass 16 bits" with scenarios {
   with_pictures(() => {
-    write_file("west", "P2 3 1 65535  0 0 0")
-    write_file("middle", "P2 4 1 65535  40000 9000 9000 9000")
-    write_file("east", "P2 3 1 65535  9300 9700 5")
-    write_file("marks", "P2 7 1 1  0 0 0 1 1 0 0")
+    write_file("west", "P2 3 1 65535  0 0 0\n")
+    write_file("middle", "P2 4 1 65535  40000 9000 9000 9000\n")
+    write_file("east", "P2 3 1 65535  9300 9700 5\n")
+    write_file("marks", "P2 7 1 1  0 0 0 1 1 0 0\n")
     costs = "pictures 1 and 2: new seam 80000, old seam 80000 (legal)\n"
       + "pictures 2 and 3: new seam 1000, old seam 600 (splits a feature)\n"
       + "mosaic: 7 by 1 at 0,0\n"
@@ -133,8 +133,8 @@ test "color pictures that aren't level are cropped to the rows that they share" 
 
 test "the last line shows that rows were dropped" with scenarios {
   with_pictures(() => {
-    write_file("west", "P2 3 3 255  1 2 3  4 5 6  7 8 9")
-    write_file("east", "P2 3 3 255  9 5 3  4 5 6  7 8 9")
+    write_file("west", "P2 3 3 255  1 2 3  4 5 6  7 8 9\n")
+    write_file("east", "P2 3 3 255  9 5 3  4 5 6  7 8 9\n")
     costs = "pictures 1 and 2: new seam 2, old seam 2 (legal)\nmosaic: 4 by 1 at 5,-1\n"
     expect run_command("west --at 5,-3 east --at 6,-1 --out out") == CommandResult { stdout: costs }
   })
@@ -142,7 +142,7 @@ test "the last line shows that rows were dropped" with scenarios {
 
 test "a feature that no picture holds is refused, and nothing is saved" with scenarios {
   with_pictures(() => {
-    write_file("marks", "P2 6 1 1  1 1 1 1 1 1")
+    write_file("marks", "P2 6 1 1  1 1 1 1 1 1\n")
     expect_failure(
       "{both} --marks marks",
       1,
@@ -154,8 +154,8 @@ test "a feature that no picture holds is refused, and nothing is saved" with sce
 // The mosaic begins at -3,11 on the wall. The feature fits neither of the last two pictures.
 test "a refusal gives its join, and a column and row of the mosaic" with scenarios {
   with_pictures(() => {
-    write_file("photo", "P2 3 4 9  1 1 1  1 1 1  1 1 1  1 1 1")
-    write_file("marks", "P2 7 3 1  0 0 0 0 0 0 0  0 0 0 1 1 0 0  0 0 0 0 0 1 0")
+    write_file("photo", "P2 3 4 9  1 1 1  1 1 1  1 1 1  1 1 1\n")
+    write_file("marks", "P2 7 3 1  0 0 0 0 0 0 0  0 0 0 1 1 0 0  0 0 0 0 0 1 0\n")
     expect_failure(
       "photo --at -3,10 photo --at -1,11 photo --at 1,10 --marks marks",
       1,
@@ -173,7 +173,7 @@ test "wrong input is explained" with scenarios {
     expect_failure("west --at 0,0 east", 2, "each picture needs one --at (see --help)")
     expect_failure("{both} --out other", 2, "--out was given twice (see --help)")
     expect_failure("{both} --marks west", 2, "the marks are 5 by 1, but the mosaic is 6 by 1")
-    write_file("tall", "P2 6 2 1  0 0 0 0 0 0  1 1 1 1 1 1")
+    write_file("tall", "P2 6 2 1  0 0 0 0 0 0  1 1 1 1 1 1\n")
     expect_failure("{both} --marks tall", 2, "the marks are 6 by 2, but the mosaic is 6 by 1")
     expect_failure("{both} --marks lost", 2, "\"lost\": no such file or folder")
     expect_failure("{both} --marks photo", 2, "\"photo\": it isn't a PGM or PPM picture")
@@ -195,7 +195,7 @@ test "neither a photograph nor an earlier result is overwritten" with scenarios 
       }
     }
 
-    expect read_file("west") == "P2 5 1 9  1 1 1 1 1"
+    expect read_file("west") == "P2 5 1 9  1 1 1 1 1\n"
     expect read_file_bytes("first/sources.pgm") == concat(["P5\n6 1\n2\n", [1, 1, 1, 2, 2, 2]])
   })
 }
@@ -229,8 +229,8 @@ fn expect_join(command: Str, costs: Str, map: Str) {
 
 test "a seam between tiers can run where the old one can't" with scenarios {
   with_pictures(() => {
-    write_file("a", "P2 4 4 255  50 50 50 50  50 50 50 50  50 50 50 50  50 50 50 50")
-    write_file("b", "P2 4 4 255  51 51 51 70  70 52 52 70  70 51 51 51  50 50 50 50")
+    write_file("a", "P2 4 4 255  50 50 50 50  50 50 50 50  50 50 50 50  50 50 50 50\n")
+    write_file("b", "P2 4 4 255  51 51 51 70  70 52 52 70  70 51 51 51  50 50 50 50\n")
     expect_join(
       "a --at 0,0 b --at 0,1 --tiers 1,1",
       "tiers 1 and 2: new seam 16, old seam 18 (legal)\n" + "mosaic: 4 by 5 at 0,0\n",
@@ -241,11 +241,11 @@ test "a seam between tiers can run where the old one can't" with scenarios {
 
 test "the mosaic has just the columns that every tier has" with scenarios {
   with_pictures(() => {
-    write_file("a", "P2 4 4 255  34 36 12 26  42 41 35 29  40 32 47 23  42 18 28 18")
-    write_file("b", "P2 4 4 255  16 49 26 44  48 19 29 16  14 31 40 45  16 32 37 30")
-    write_file("c", "P2 3 3 255  49 23 45  40 38 43  26 13 45")
-    write_file("d", "P2 4 3 255  10 15 35 10  49 41 31 25  30 14 22 46")
-    write_file("e", "P2 3 4 255  24 25 19  44 38 15  15 30 42  41 16 29")
+    write_file("a", "P2 4 4 255  34 36 12 26  42 41 35 29  40 32 47 23  42 18 28 18\n")
+    write_file("b", "P2 4 4 255  16 49 26 44  48 19 29 16  14 31 40 45  16 32 37 30\n")
+    write_file("c", "P2 3 3 255  49 23 45  40 38 43  26 13 45\n")
+    write_file("d", "P2 4 3 255  10 15 35 10  49 41 31 25  30 14 22 46\n")
+    write_file("e", "P2 3 4 255  24 25 19  44 38 15  15 30 42  41 16 29\n")
     expect_join(
       "a --at -1,-2 b --at 1,-1 c --at 0,0 d --at 1,0 e --at 3,0 --tiers 2,3",
       "pictures 1 and 2: new seam 68, old seam 68 (legal)\n"
@@ -260,11 +260,11 @@ test "the mosaic has just the columns that every tier has" with scenarios {
 
 test "a feature that only the lower tier holds comes from there" with scenarios {
   with_pictures(() => {
-    write_file("a", "P2 4 3 255  18 46 14 26  17 41 38 40  34 23 16 41")
-    write_file("b", "P2 4 3 255  11 34 37 48  10 38 27 24  47 16 30 11")
-    write_file("c", "P2 5 3 255  11 11 44 10 34  23 37 11 43 24  38 41 45 24 32")
-    write_file("d", "P2 3 3 255  24 24 39  28 11 36  45 16 21")
-    write_file("marks", "P2 6 4 255  0 0 0 0 0 0  0 255 255 255 255 0  0 0 0 0 0 0  0 0 0 0 0 0")
+    write_file("a", "P2 4 3 255  18 46 14 26  17 41 38 40  34 23 16 41\n")
+    write_file("b", "P2 4 3 255  11 34 37 48  10 38 27 24  47 16 30 11\n")
+    write_file("c", "P2 5 3 255  11 11 44 10 34  23 37 11 43 24  38 41 45 24 32\n")
+    write_file("d", "P2 3 3 255  24 24 39  28 11 36  45 16 21\n")
+    write_file("marks", "P2 6 4 255  0 0 0 0 0 0  0 255 255 255 255 0  0 0 0 0 0 0  0 0 0 0 0 0\n")
     expect_join(
       "a --at 0,0 b --at 2,0 c --at 0,1 d --at 3,1 --tiers 2,2 --marks marks",
       "pictures 1 and 2: new seam 70, old seam 70 (legal)\n"
@@ -278,11 +278,11 @@ test "a feature that only the lower tier holds comes from there" with scenarios 
 
 test "a feature that only the upper tier holds comes from there" with scenarios {
   with_pictures(() => {
-    write_file("a", "P2 3 3 255  18 46 14  26 17 41  38 40 34")
-    write_file("b", "P2 5 3 255  23 16 41 11 34  37 48 10 38 27  24 47 16 30 11")
-    write_file("c", "P2 4 3 255  11 11 44 10  34 23 37 11  43 24 38 41")
-    write_file("d", "P2 4 3 255  45 24 32 24  24 39 28 11  36 45 16 21")
-    write_file("marks", "P2 6 4 255  0 0 0 0 0 0  0 0 0 0 0 0  0 255 255 255 255 0  0 0 0 0 0 0")
+    write_file("a", "P2 3 3 255  18 46 14  26 17 41  38 40 34\n")
+    write_file("b", "P2 5 3 255  23 16 41 11 34  37 48 10 38 27  24 47 16 30 11\n")
+    write_file("c", "P2 4 3 255  11 11 44 10  34 23 37 11  43 24 38 41\n")
+    write_file("d", "P2 4 3 255  45 24 32 24  24 39 28 11  36 45 16 21\n")
+    write_file("marks", "P2 6 4 255  0 0 0 0 0 0  0 0 0 0 0 0  0 255 255 255 255 0  0 0 0 0 0 0\n")
     expect_join(
       "a --at 0,0 b --at 1,0 c --at 0,1 d --at 2,1 --tiers 2,2 --marks marks",
       "pictures 1 and 2: new seam 106, old seam 44 (splits a feature)\n"
@@ -296,10 +296,10 @@ test "a feature that only the upper tier holds comes from there" with scenarios 
 
 test "a feature waits for the tier that holds it" with scenarios {
   with_pictures(() => {
-    write_file("a", "P2 3 4 255  34 36 12  26 42 41  35 29 40  32 47 23")
-    write_file("b", "P2 3 4 255  42 18 28  18 16 49  26 44 48  19 29 16")
-    write_file("c", "P2 3 4 255  14 31 40  45 16 32  37 30 49  23 45 40")
-    write_file("marks", "P2 3 6 255  0 0 0  0 0 0  0 255 0  0 255 0  0 255 0  0 255 0")
+    write_file("a", "P2 3 4 255  34 36 12  26 42 41  35 29 40  32 47 23\n")
+    write_file("b", "P2 3 4 255  42 18 28  18 16 49  26 44 48  19 29 16\n")
+    write_file("c", "P2 3 4 255  14 31 40  45 16 32  37 30 49  23 45 40\n")
+    write_file("marks", "P2 3 6 255  0 0 0  0 0 0  0 255 0  0 255 0  0 255 0  0 255 0\n")
     expect_join(
       "a --at 0,0 b --at 0,1 c --at 0,2 --tiers 1,1,1 --marks marks",
       "tiers 1 and 2: new seam 68, old seam 68 (legal)\n"
@@ -312,11 +312,11 @@ test "a feature waits for the tier that holds it" with scenarios {
 
 test "a feature that no tier holds is refused" with scenarios {
   with_pictures(() => {
-    write_file("a", "P2 4 3 255  18 46 14 26  17 41 38 40  34 23 16 41")
-    write_file("b", "P2 4 3 255  11 34 37 48  10 38 27 24  47 16 30 11")
-    write_file("c", "P2 5 3 255  11 11 44 10 34  23 37 11 43 24  38 41 45 24 32")
-    write_file("d", "P2 3 3 255  24 24 39  28 11 36  45 16 21")
-    write_file("marks", "P2 6 4 255  0 255 0 0 0 0  0 0 255 255 255 0  0 0 0 0 0 0  0 0 0 0 0 0")
+    write_file("a", "P2 4 3 255  18 46 14 26  17 41 38 40  34 23 16 41\n")
+    write_file("b", "P2 4 3 255  11 34 37 48  10 38 27 24  47 16 30 11\n")
+    write_file("c", "P2 5 3 255  11 11 44 10 34  23 37 11 43 24  38 41 45 24 32\n")
+    write_file("d", "P2 3 3 255  24 24 39  28 11 36  45 16 21\n")
+    write_file("marks", "P2 6 4 255  0 255 0 0 0 0  0 0 255 255 255 0  0 0 0 0 0 0  0 0 0 0 0 0\n")
     expect_failure(
       "a --at 0,0 b --at 2,0 c --at 0,1 d --at 3,1 --tiers 2,2 --marks marks",
       1,
@@ -327,9 +327,9 @@ test "a feature that no tier holds is refused" with scenarios {
 
 test "a tier that doesn't overlap the rows shared above it is refused" with scenarios {
   with_pictures(() => {
-    write_file("a", "P2 3 3 255  1 2 3  1 2 3  1 2 3")
-    write_file("b", "P2 3 3 255  1 2 3  1 2 3  1 2 3")
-    write_file("c", "P2 4 2 255  1 2 3 4  1 2 3 4")
+    write_file("a", "P2 3 3 255  1 2 3  1 2 3  1 2 3\n")
+    write_file("b", "P2 3 3 255  1 2 3  1 2 3  1 2 3\n")
+    write_file("c", "P2 4 2 255  1 2 3 4  1 2 3 4\n")
     expect_failure(
       "a --at 0,0 b --at 1,-1 c --at 0,2 --tiers 2,1",
       2,
@@ -366,8 +366,8 @@ test "wrong counts are explained" with scenarios {
 
 test "a wrong layout is explained, by tier" with scenarios {
   with_pictures(() => {
-    write_file("a", "P2 2 2 9  1 1  1 1")
-    write_file("deep", "P2 2 2 99  1 1  1 1")
+    write_file("a", "P2 2 2 9  1 1  1 1\n")
+    write_file("deep", "P2 2 2 99  1 1  1 1\n")
     for (rest, message) in [
       ("a --at 1,0 --tiers 1,1", "tier 2 must start and end lower than tier 1 does"),
       ("a --at 2,1 --tiers 1,1", "tier 2 has no column that's in every tier above it"),
@@ -410,11 +410,11 @@ fn expect_as_new(command: Str, fresh: Str) {
 }
 
 fn write_small_wall() {
-  write_file("west", "P2 4 3 255  50 50 52 60  50 51 50 58  50 53 50 57")
-  write_file("east", "P2 4 3 255  54 53 70 70  55 51 66 70  59 52 64 70")
-  write_file("low", "P2 5 3 255  50 52 51 80 90  70 75 53 65 70  40 40 40 40 40")
-  write_file("cobble", "P2 5 3 255  0 0 255 0 0  0 255 255 255 0  0 0 255 0 0")
-  write_file("layer", "P2 5 3 255  0 0 0 0 0  255 255 255 255 255  0 0 0 0 0")
+  write_file("west", "P2 4 3 255  50 50 52 60  50 51 50 58  50 53 50 57\n")
+  write_file("east", "P2 4 3 255  54 53 70 70  55 51 66 70  59 52 64 70\n")
+  write_file("low", "P2 5 3 255  50 52 51 80 90  70 75 53 65 70  40 40 40 40 40\n")
+  write_file("cobble", "P2 5 3 255  0 0 255 0 0  0 255 255 255 0  0 0 255 0 0\n")
+  write_file("layer", "P2 5 3 255  0 0 0 0 0  255 255 255 255 255  0 0 0 0 0\n")
 }
 
 const small_wall_costs =
@@ -504,7 +504,7 @@ test "a photograph that's kept in the folder is never replaced" with scenarios {
   path = each("north.pgm", ".north", "day2/north.pgm", "mosaic.ppm")
   with_pictures(() => {
     if has_result { expect run_command("{both} --out out").exit_code == 0 }
-    write_file("out/{path}", "P2 1 1 9  7")
+    write_file("out/{path}", "P2 1 1 9  7\n")
     expect_kept(both, path.cut('/').0, not_a_result)
   })
 }
@@ -658,7 +658,7 @@ test "a subfolder or a link isn't taken for the result's file of that name" with
     if is_link {
       make_link("costs.txt", "out/mosaic.pgm")
     } else {
-      write_file("out/mosaic.pgm/north", "P2 1 1 9  7")
+      write_file("out/mosaic.pgm/north", "P2 1 1 9  7\n")
     }
 
     expect_kept(both, "mosaic.pgm", not_a_result)
@@ -669,7 +669,7 @@ test "a run doesn't replace a file that it reads, by whatever name" with scenari
   name = each("mosaic.pgm", "sources.pgm")
   with_pictures(() => {
     expect run_command("{both} --out out").exit_code == 0
-    write_file("out/{name}", "P2 6 1 9  0 0 1 1 0 0")
+    write_file("out/{name}", "P2 6 1 9  0 0 1 1 0 0\n")
     make_link("out/{name}", "link")
     for input in ["out/{name}", "./out/../out/{name}", "link"] {
       expect_kept("{input} --at 0,0 east --at 2,0", name, "this run reads")
@@ -791,12 +791,12 @@ test "a photograph that's put in the folder while the new files are written is k
         1m,
         () => run_command("{wider} --out out --replace"),
         _ => {
-          write_file("out/north", "P2 1 1 9  7")
+          write_file("out/north", "P2 1 1 9  7\n")
           read_file("out/.seams-new/costs.txt") is not none
         },
       )
 
-      expect result.exit_code == 3 and read_file("out/north") == "P2 1 1 9  7"
+      expect result.exit_code == 3 and read_file("out/north") == "P2 1 1 9  7\n"
       main_host().run_function(() => io.remove("out/north") catch e { panic("{e}") })
       expect files_in("out") == earlier
       if is_written == true { break }

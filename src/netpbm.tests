@@ -1,7 +1,7 @@
 test "a plain file is written back raw, with the same samples" {
   expect encode(decode("P2 # a comment\n3 1\r\n255\n0 128\t255\n"))
     == concat(["P5\n3 1\n255\n", [0, 128, 255]])
-  expect encode(decode("P3\n1 2\n256\n1 2 3\n256 0 255"))
+  expect encode(decode("P3\n1 2\n256\n1 2 3\n256 0 255\n"))
     == concat(["P6\n1 2\n256\n", [0, 1, 0, 2, 0, 3, 1, 0, 0, 0, 0, 255]])
 }
 
@@ -140,7 +140,7 @@ test "a file with too few pixels is refused, however many it promises" {
 
 test "a sample that's out of range is refused, and so is a second picture" {
   expect decode(
-    each("P2 1 1 9 10", "P2 1 1 9 x", "P2 1 1 65535 65536", "P5 1 1 9\na")
+    each("P2 1 1 9 10\n", "P2 1 1 9 x", "P2 1 1 65535 65536\n", "P5 1 1 9\na")
   ) fails :bad_sample
   expect decode("P2 1 1 9 1\nP2 1 1 9 1") fails :extra_data
 }
