@@ -454,6 +454,32 @@ test "a wall is joined again and again in one folder, which keeps the last succe
   })
 }
 
+test "a plain picture or marks file that's cut off inside its last sample is refused"
+    with scenarios {
+  (name, contents) = each(
+    ("east", "P2\n4 3\n255\n54 53 70 70\n55 51 66 70\n59 52 64 7"),
+    ("cobble", "P3\n5 3\n255\n{"0 ".repeat(44)}25"),
+  )
+  with_pictures(() => {
+    write_small_wall()
+    write_file(name, contents)
+    expect_no_change(
+      "{both} --marks cobble --out out",
+      2,
+      "\"{name}\": it ends in a digit, so it may be cut short, or needs a line end",
+    )
+  })
+}
+
+test "a blank after a plain picture's last sample is enough" with scenarios {
+  with_pictures(() => {
+    write_small_wall()
+    write_small_result()
+    write_file("east", "P2\n4 3\n255\n54 53 70 70\n55 51 66 70\n59 52 64 70 ")
+    expect_join("{both} --replace", small_wall_costs, "11222 11222 11222")
+  })
+}
+
 test "--replace makes no difference to a new folder" with scenarios {
   with_pictures(() => {
     write_small_wall()
