@@ -124,6 +124,30 @@ test "a raw file is accepted just if its pixels are followed by nothing, or harm
   }
 }
 
+test "a file that's cut off anywhere is refused, unless it still has every pixel as it was" (
+  width: Extent,
+  values: [u16; 12],
+) {
+  (version, channels) = each((2, 1), (3, 3), (5, 1), (6, 3))
+  maximum = each(9, 255, 65_535)
+  line_end = each("\n", "\r\n", "\r", " ", "#7\n", "#7\r\n")
+  samples = values[..width * channels].map(value => u16(Int(value) % (maximum + 1)))
+  var file = concat(["P{version}{line_end}{width} 1{line_end}{maximum}{line_end}"])
+  for sample in samples {
+    if version <= 3 {
+      file.extend("{sample}{line_end}")
+    } else {
+      file.extend(sample.be_bytes().last_items(if maximum > 255 { 2 } else { 1 }))
+    }
+  }
+
+  for size in 0..file.size {
+    picture = decode(file[..size]) catch _ { continue }
+    expect samples == picture.pixels.flat()
+      .flat_map(pixel => copy [pixel.red, pixel.green, pixel.blue][..channels])
+  }
+}
+
 test "a damaged file is refused" {
   expect decode(each("", "P", "P1 1 1 0", "GIF89a")) fails :unknown_format
   expect decode(
