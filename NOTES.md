@@ -1,5 +1,8 @@
 # Notes
 
+## Open questions about the spec
+- **Can rule 9 hold for a raw file that was already malformed?** One with extra blanks or a comment after its header's last blank is refused when it's whole. If it then loses exactly that many bytes, it's a well-formed file whose first samples look like blanks, and is read as one. Refusing those would refuse real photographs, so only the usual case, CR LF, is refused.
+
 ## Rules that must always hold
 1. Every pixel of the mosaic is copied unchanged from one picture, from the same place on the wall.
 2. The map names the picture that each pixel really came from.
@@ -9,6 +12,7 @@
 6. A run never damages my photographs. It deletes nothing but an earlier result and its own leftovers, whatever arrives in the folder meanwhile, and never leaves a mosaic beside another run's map.
 7. After a run that succeeds, the mosaic, the map and the costs are just those that the same command would save in a new folder.
 8. A run that's refused or is given wrong input leaves the earlier result as it was. So does one that can't save (exit code 3), or its message warns that it may not have, and names any hidden folder that holds it.
+9. A picture that's cut off inside its pixels never gives a mosaic.
 
 ## Other rules that a user would notice
 - A tier has only the rows that its pictures share, and may be one picture. Its rows have to start and end lower than those of the tier before, and share at least one row with them.
@@ -26,8 +30,8 @@
 - In a tier, each picture has to start and end further right than the one before, and share at least one column with it.
 - A run takes from 2 to 65,535 pictures over all its tiers, which is as many as a PGM map can number.
 - Plain (P2, P3) and raw (P5, P6) files are read, and raw ones are written. A file with a second picture in it is refused.
-- A plain file needn't end in a blank, so one that's cut off inside its last number is accepted, with that sample wrong.
-- A raw file's header has to end in just one blank, so one that ends in CR LF is refused. Only blanks may follow its pixels, and not even those if the pixels' first byte could be more of the header (a blank or #), since the file could then be read in two ways.
+- A plain file needs a blank, a line end or a comment after its last sample, or it could have been cut off there.
+- A raw file's header has to end in just one blank, so one that ends in CR LF is refused, even if the LF could be the first sample. Only blanks may follow its pixels, and not even those if the pixels' first byte could be more of the header (a blank or #), since the file could then be read in two ways.
 - A refusal gives one pixel of the feature, counted from 0 at the mosaic's top left. With one tier, it also names the two pictures that can't be joined.
 - With `--tiers`, a message about a bad count or layout names the tier, even if there's only one.
 - `--replace` takes an empty folder, or one with only an earlier result: costs.txt, with sources.pgm or one mosaic or both. A lone file, a second mosaic, a link, a subfolder or any other file, even a Mac's .DS_Store, gives exit code 3.

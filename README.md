@@ -37,7 +37,7 @@ It prints:
     tiers 1 and 2: new seam 6546, old seam 6445 (splits a feature)
     mosaic: 940 by 502 at 0,6
 
-- **Pictures** are PGM or PPM files of up to 16 bits, all of one kind and depth, already aligned and given from left to right. Each has an `--at`, which is where its top left pixel is on the wall, with y running down. They're numbered from 1 across the whole command.
+- **Pictures** are PGM or PPM files of up to 16 bits, all of one kind and depth, already aligned and given from left to right. Each has an `--at`, which is where its top left pixel is on the wall, with y running down. They're numbered from 1 across the whole command. A plain (P2, P3) picture or marks file needs a line end or a blank after its last sample, or it's taken to be cut short.
 - **Tiers** each have the rows that their pictures share. Without `--tiers` there's one. Each has to start and end lower than the one before, and share a row with it. The mosaic has the columns that all tiers share, and the last line gives its width, height and top left place on the wall. Each tier is joined from left to right, and then the tiers from the top down, with the old module turned on its side.
 - **Marks** are optional. Run once without them, paint the features on a black layer over that mosaic, and save the layer as a PGM or PPM file. A run takes one such file, so merge any layers first. Every pixel that isn't black is protected, and pixels that touch, even at a corner, are one feature. Paint generously, since a feature sits a little differently in each picture. Some picture has to *hold* each feature, by having all of it within its columns and its tier's rows. So a fault that runs down through several tiers has to be painted in pieces that don't touch.
 - **`--out`** names a folder that doesn't exist yet, unless you give `--replace`. It gets mosaic.ppm (or mosaic.pgm), sources.pgm, in which each pixel is the number of its picture from 1, and costs.txt.
@@ -76,6 +76,7 @@ Each of the C module's scores is checked to be the difference in brightness, and
 - Reading the command line, giving each picture its position and tier, and that the file given as `--marks` is really used.
 - That what's read from each file is handed on unchanged.
 - Reading a file's header, and so where its pixels start, refusing a file in which that's unclear, and reading plain (P2, P3) files.
+- That a file which is cut off inside its pixels is refused. Drawn files are cut at every byte.
 - That each saved file gets the right contents, for up to 65,535 pictures, and the text of the costs, of the mosaic's size and place, and of every message.
 - That the folder which is saved or changed is `--out`.
 - That `--replace` takes an earlier result, and stops at a lone file, a second mosaic, a link, a subfolder, one of the run's inputs, or costs or a header that don't fit. Random edits are judged by a plain model of that rule.

@@ -6,6 +6,7 @@ pub table Problem | message: LogLine {
   unknown_format  | "it isn't a PGM or PPM picture"
   bad_header      | "its header needs a width and a height above 0, and a maximum from 1 to 65535"
   cut_short       | "it ends before its last pixel"
+  ends_in_digit   | "it ends in a digit, so it may be cut short, or needs a line end"
   bad_sample      | "it has a sample that isn't a number from 0 to its maximum"
   extra_data      | "it has more data after its last pixel"
 }
@@ -52,6 +53,7 @@ fn Reader.plain_samples(edit self, count: Int) -> List<u16> {
   for _ in 0..count {
     number = @number()
       else fail if @rest.is_empty() { Problem.cut_short } else { Problem.bad_sample }
+    if @rest.is_empty() and samples.size + 1 == count { fail Problem.ends_in_digit }
     samples.push(u16.of(number) else fail Problem.bad_sample)
   }
 
@@ -74,6 +76,7 @@ fn Reader.raw_samples(edit self, count: Int, format: Format) -> List<u16> {
   if @rest.first() is some(byte) and not byte.is_space() { fail Problem.bad_header }
   end = 1 + if is_wide(format) { 2 * count } else { count }
   bytes = @rest.slice(1, end) else fail Problem.cut_short
+  starts_with_cr_lf = @rest.starts_with("\r\n")
   @rest = @rest[end..]
 
   // Some programs add a line end to the file. But others add to the header, as by ending it with
@@ -81,6 +84,9 @@ fn Reader.raw_samples(edit self, count: Int, format: Format) -> List<u16> {
   is_ambiguous = bytes[0].is_space() or bytes[0] == '#'
   surplus = if is_ambiguous { @rest } else { @rest.trim_start() }
   if not surplus.is_empty() { fail Problem.extra_data }
+
+  // With nothing left, the LF still isn't taken for a sample, since the last byte may be lost.
+  if starts_with_cr_lf { fail Problem.cut_short }
 
   if not is_wide(format) { return bytes.map(byte => u16(byte)) }
   List.filled_by(count, i => u16(bytes[2 * i]) * 256 + bytes[2 * i + 1])

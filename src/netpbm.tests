@@ -155,6 +155,11 @@ test "a damaged file is refused" {
   ) fails :bad_header
 }
 
+test "a plain file's last sample needs something after it, even if that's just a comment" {
+  expect decode(each("P2 1 1 99 7", "P2 1 1 9 70000", "P3 1 1 99 1 2 3")) fails :ends_in_digit
+  expect decode("P2 1 1 99 7{each(" ", "\r", "#", " # 7")}").pixels.at(0, 0) == Pixel.gray(7)
+}
+
 test "a file with too few pixels is refused, however many it promises" {
   expect decode(
     each("P2 2 1 9 1", "P5 1 1 255", "P5 2 1 255\na", "P5 1 1 256\na", "P6 1 1 255\nab")
