@@ -209,6 +209,9 @@ fn run(options: Options) {
 }
 
 fn main() -> u8 {
+  // A script can tell from the exit code whether the result was saved.
+  claim (result is 0 | 4) == (save returned _) or cli.read failed _
+
   // Otherwise only the last --marks would count, and the features in the others could be split.
   options = cli.read<Options>("seams", reject_repeats: true) catch e { return cli.report(e) }
   run(options) catch failure {
