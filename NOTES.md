@@ -39,7 +39,6 @@
 - `--replace` gives exit code 3 if one of the run's own pictures, or its marks, is a file of the earlier result.
 - With `--replace`, `--out` has to end in the folder's own name. A link to it, or `.`, gives exit code 3.
 - Wrong input and refusals are reported before anything that's wrong with `--out`.
-- If the costs can't be printed, the saved folder stays.
 - `--replace` keeps the folder itself, with its permissions, and replaces only the result's files.
 - A file that arrives while the new files are written gives exit code 3. One that arrives later is left beside the new result, and stops the next `--replace`.
 - A run that's killed while it saves may leave the hidden folder .partial-tree-of-NAME beside `--out`, which the next save removes. With `--replace` it may also leave .seams-new and .seams-earlier inside `--out`.

@@ -46,7 +46,7 @@ It prints:
 - **An earlier result** has a costs.txt with nothing but lines that a run prints, ending with the mosaic's. Its mosaic and its map, of which one may be missing, have headers just as a run writes them (raw, with no comment), with that line's width and height. **An edit that passes this rule, such as one to pixels alone, is lost,** so save retouched pictures somewhere else.
 - **A seam's cost** adds up the difference in brightness between the pictures, on both sides of each pixel edge that it runs along.
 
-The exit code is 1 if a join is refused because no picture holds all of a feature, 2 for wrong input, and 3 if the result can't be saved or printed.
+The exit code is 1 if a join is refused because no picture holds all of a feature, 2 for wrong input, 3 if the result can't be saved, and 4 if it's saved but its costs can't be printed.
 
 Two 24-megapixel pictures that overlap by a third take about 4 seconds and 1 GB of memory. Ten take about 30 seconds and 4.5 GB.
 
@@ -63,6 +63,7 @@ Three tiers of four 12-megapixel pictures that overlap by a third take about 25 
 - **Files.** A raw (P5, P6) file's pixels are read unchanged and in order, provided that its header was read rightly. A picture is written as its header and then its pixels in order. The map numbers the pictures from 1.
 - **Saving.** The saving routine is given the mosaic of the pictures and marks that were read. Without `--replace`, the only change that it asks for is that Stet's library save a new folder. No save by that library ever replaces a folder.
 - **Replacing.** In a folder that's there already, the program removes, moves or overwrites only what's named mosaic.pgm, mosaic.ppm, sources.pgm or costs.txt, there or in its two hidden folders. It removes no folder but those two, and asks for that only if they're empty. That a file under such a name is really an earlier result's is only tested.
+- **Exit codes.** Once the command line has been read, the exit code is 0 or 4 just when the saving routine succeeded.
 
 **Checked on every join.** The searches and the C module aren't proved, so the program checks their answers, and stops without saving if one is wrong. It's proved that a new seam which passes:
 - is legal;

@@ -84,7 +84,7 @@ Position is FromText {
   }
 }
 
-type Failure = refused(Text) | bad_input(Text) | write_failed(Text)
+type Failure = refused(Text) | bad_input(Text) | write_failed(Text) | print_failed(Text)
 
 fn read_picture(file: cli.File) -> Picture {
   bytes = io.read(file.path()) catch e { fail Failure.bad_input("{e}") }
@@ -204,7 +204,7 @@ fn run(options: Options) {
   }
 
   io.write_stdout(report.costs(wall, joined)) catch e {
-    fail Failure.write_failed("the mosaic is saved, but its costs weren't printed: {e}")
+    fail Failure.print_failed("the mosaic is saved, but its costs weren't printed: {e}")
   }
 }
 
@@ -219,6 +219,7 @@ fn main() -> u8 {
       :refused(message) => (1, message)
       :bad_input(message) => (2, message)
       :write_failed(message) => (3, message)
+      :print_failed(message) => (4, message)
     }
 
     return io.report(u8(exit_code), "seams: {system.unquoted_line(message)}")
