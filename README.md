@@ -61,8 +61,8 @@ Three tiers of four 12-megapixel pictures that overlap by a third take about 25 
 - **Costs.** Each join's two costs are the true costs of the seam that it drew on the map and of the old module's seam. Both are measured on the same scores, which compare the new picture or tier with the mosaic so far. A seam's cost includes any part that a later picture covers, or that's in columns which the mosaic drops.
 - **Legal seams.** Within a tier, a seam is called legal just when it splits no feature that the tier holds. Between tiers, it's called legal just when it leaves whole every feature that's held in the tiers so far, the new one included.
 - **Files.** A raw (P5, P6) file's pixels are read unchanged and in order, provided that its header was read rightly. A picture is written as its header and then its pixels in order. The map numbers the pictures from 1.
-- **Saving.** The saving routine is given the mosaic of the pictures and marks that were read. Without `--replace`, the only change that it asks for is that Stet's library save a new folder. No save by that library ever replaces a folder.
-- **Replacing.** In a folder that's there already, the program removes, moves or overwrites only what's named mosaic.pgm, mosaic.ppm, sources.pgm or costs.txt, there or in its two hidden folders. It removes no folder but those two, and asks for that only if they're empty. That a file under such a name is really an earlier result's is only tested.
+- **Saving.** The saving routine is given the mosaic of the pictures and marks that were read. Without `--replace`, the only change that it asks for is that Stet's library save a new folder. No request that the library replace a folder ever goes through.
+- **Replacing.** In a folder that's there already, the program removes, moves or overwrites only what's named mosaic.pgm, mosaic.ppm, sources.pgm or costs.txt, there or in its two hidden folders. Apart from that, it only removes those two folders, if they're empty. That a file under such a name is really an earlier result's is only tested.
 - **Exit codes.** Once the command line has been read, the exit code is 0 or 4 just when the saving routine succeeded.
 
 **Checked on every join.** The searches and the C module aren't proved, so the program checks their answers, and stops without saving if one is wrong. It's proved that a new seam which passes:

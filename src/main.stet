@@ -209,6 +209,9 @@ fn run(options: Options) {
 }
 
 fn main() -> u8 {
+  // A save that replaces a folder deletes all that's in it by then, so none may ever go through.
+  claim every file_trees.save_tree_with(_, tree, _) returned _ { not tree.replace_target }
+
   // A script can tell from the exit code whether the result was saved.
   claim (result is 0 | 4) == (save returned _) or cli.read failed _
 

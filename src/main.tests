@@ -904,6 +904,26 @@ test "whatever arrives at whatever moment is kept, beside one whole result" with
   })
 }
 
+test "a photograph that arrives at any step is kept, even under the mosaic's name" with scenarios {
+  set_time_limit(120s)
+  with_pictures(() => {
+    var operation = 0
+    loop {
+      operation += 1
+      begin_with(:result)
+      (_, arrival) = sim.pause_at_file_operation(
+        operation,
+        1m,
+        () => run_command("{wider} --out out --replace"),
+        _ => write_file("out/mosaic.pgm", north),
+      )
+
+      if arrival is none { break }
+      expect read_file("out/mosaic.pgm") == north
+    }
+  })
+}
+
 // A local disk, a network share, and a memory card.
 type DiskKind = ext4 | nfs | exfat
 

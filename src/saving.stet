@@ -285,8 +285,7 @@ fn with_lock<E>(out: Path, work: fn() fails E) {
 }
 
 fn save(options: Options, wall: Wall, joined: Joined) {
-  // A save that replaces a folder deletes all that's in it by then, so none may ever go through.
-  claim every file_trees.save_tree_with(_, tree, _) returned _ { not tree.replace_target }
+  claim before file_trees.save_tree_with(_, tree, _) { options.replace or not tree.replace_target }
 
   out = options.out.path()
   file_trees.save_tree_with(out, tree_options(false), (edit folder) => {
