@@ -18,13 +18,7 @@ import ./strip { Placed }
 import ./tiers { Joined }
 import ./wall { Wall }
 
-claim never uses files except [
-  files.read,
-  file_trees.save_tree_with,
-  file_trees.TreeWriter.add_file,
-  io.sync_parent,
-  replace_files,
-]
+claim never uses files except [files.read, save]
 
 claim before file_trees.save_tree_with(_, tree, _) { tree.durable and not tree.allow_empty_target }
 
@@ -182,7 +176,7 @@ fn run(options: Options) {
   }
 
   claim before save(given, _, _) { given.replace == options.replace }
-  claim if succeeds { save returned _ }
+  claim (save returned _) == (succeeds or fails Failure.print_failed(_))
 
   wall = read_wall(options)
   marks = read_marks(options.marks, wall)
@@ -209,9 +203,6 @@ fn run(options: Options) {
 }
 
 fn main() -> u8 {
-  // A save that replaces a folder deletes all that's in it by then, so none may ever go through.
-  claim every file_trees.save_tree_with(_, tree, _) returned _ { not tree.replace_target }
-
   // A script can tell from the exit code whether the result was saved.
   claim (result is 0 | 4) == (save returned _) or cli.read failed _
 

@@ -285,7 +285,18 @@ fn with_lock<E>(out: Path, work: fn() fails E) {
 }
 
 fn save(options: Options, wall: Wall, joined: Joined) {
+  claim never uses files except [
+    files.read,
+    file_trees.save_tree_with,
+    file_trees.TreeWriter.add_file,
+    io.sync_parent,
+    replace_files,
+  ]
+
   claim before file_trees.save_tree_with(_, tree, _) { options.replace or not tree.replace_target }
+
+  // A save that replaces a folder deletes all that's in it by then, so none may ever go through.
+  claim every file_trees.save_tree_with(_, tree, _) returned _ { not tree.replace_target }
 
   out = options.out.path()
   file_trees.save_tree_with(out, tree_options(false), (edit folder) => {
@@ -302,6 +313,8 @@ fn save_or_retry(options: Options, wall: Wall, joined: Joined) {
   claim before file_trees.save_tree_with(_, _, _) {
     options.replace or not file_trees.save_tree_with called
   }
+
+  claim succeeds == (save returned _)
 
   save(options, wall, joined) catch e {
     if not (options.replace and e is error.Error { effect: :outcome_unknown, .. }) { fail e }
