@@ -1,13 +1,16 @@
 // Saves a result in a new folder, or in place of an earlier one.
 //
 // A new folder appears whole or not at all. One that's there already is never swapped or removed,
-// since a photograph could arrive in it at any moment. Only a result's files move, one at a time:
-// 1. The new ones are written in a hidden folder.
-// 2. The earlier ones move to another, with the costs last.
-// 3. The new ones take their place, with the costs first.
-// 4. The earlier ones are removed, with the costs last.
-// So the folder never shows files of two results, and the costs tell how far a killed run got.
+// since a photograph could arrive in it at any moment. Only a result's files move, one at a time,
+// in four steps. So the folder never shows files of two results.
 part of main
+
+// The order of the files within a step lets the costs tell how far a save got.
+type Step =
+  | write_new         // The new files are written in a hidden folder.
+  | move_earlier_out  // The earlier ones move to another, with the costs last.
+  | move_new_in       // The new ones take their place, with the costs first.
+  | clear_up          // The earlier ones are removed, with the costs last.
 
 // Where a result's files may be, in the folder that --out names.
 table Place | folder: Str      | prefix: Str {
@@ -32,6 +35,41 @@ fn files_at(out: io.Folder, place: Place) -> List<Text> {
   names
 }
 
+// What a save that stopped has left: the files in two places, and whether the third is there.
+data Traces { shown: List<Text>, earlier: List<Text>, has_new_folder: Bool }
+
+fn read_traces(out: io.Folder) -> Traces {
+  Traces {
+    has_new_folder: out.exists(Place.new.folder),
+    earlier: files_at(out, :earlier),
+    shown: files_at(out, :shown),
+  }
+}
+
+// The step that the save stopped in. This decides which files are deleted.
+//
+// With no earlier files aside, a result that's shown could be either run's, as in a folder that was
+// empty. It's taken for the earlier one, and so is kept.
+fn Traces.step(self) -> Step {
+  if @earlier.has(out_folder.costs_name) {
+    // Clearing up removes the new folder first. From then on the new files have all been in place,
+    // even if the user has since taken a picture away.
+    is_all_in = @shown.size >= 3 or (@shown.size == 2 and not @has_new_folder)
+    return if is_all_in { :clear_up } else { :move_new_in }
+  }
+
+  if not @earlier.is_empty() { return :move_earlier_out }
+
+  // Costs alone are no result, so they're the first file to move into an empty folder.
+  if @shown == [out_folder.costs_name] { :move_new_in } else { :write_new }
+}
+
+// The step that a save is in or was cut off in, or none if it has left no hidden folder.
+fn unfinished_step(out: io.Folder) -> Step? {
+  if not out.exists(Place.new.folder) and not out.exists(Place.earlier.folder) { return none }
+  read_traces(out).step()
+}
+
 // A file that keeps a result from being replaced.
 type InTheWay = stranger(Text) | input(Text)
 
@@ -48,10 +86,9 @@ InTheWay is Shown {
 fn check_names(out: io.Folder) {
   claim if succeeds { out_folder.find_stranger never returned some(_) }
 
-  var names = out.list_names(), has_leftovers = false
+  var names = out.list_names()
   for place in [Place.new, :earlier] {
     if out.stat(place.folder)?.kind != :folder { continue }
-    has_leftovers = true
     names.retain(name => name != place.folder)
     own = files_at(out, place)
     for name in out.list_names(place.folder) {
@@ -59,7 +96,8 @@ fn check_names(out: io.Folder) {
     }
   }
 
-  is_half_moved = has_leftovers and names == [out_folder.costs_name]
+  is_half_moved = names == [out_folder.costs_name]
+    and unfinished_step(out) is some(:move_earlier_out | :move_new_in)
   if not is_half_moved and out_folder.find_stranger(names) is some(index) {
     fail InTheWay.stranger(names[index])
   }
@@ -120,34 +158,24 @@ fn sync_if_possible(out: io.Folder) {
   }
 }
 
-// Removes the hidden folders, unless something else has been put in them.
-fn clear_up(out: io.Folder) {
-  for place in [Place.new, :earlier] {
-    for name in files_at(out, place).reversed() { out.remove(place.prefix + name) }
-    _ = out.remove_folder_if_empty(place.folder)
-  }
-}
-
-// Takes the new files out, and moves the earlier ones back. `was_empty` says that there were none.
-fn put_back(out: io.Folder, was_empty: Bool) {
+// Takes the new files out, and moves the earlier ones back. `known_step` overrides the traces.
+fn put_back(out: io.Folder, known_step: Step?) {
   // On a full disk, this makes room for the moves.
   for name in files_at(out, :new) {
     out.remove(Place.new.prefix + name, durable: false) catch _ {}
   }
 
-  earlier = files_at(out, :earlier)
-  shown = files_at(out, :shown)
-  if was_empty
-      or earlier.has(out_folder.costs_name)
-      or (earlier.is_empty() and shown == [out_folder.costs_name]) {
+  traces = read_traces(out)
+  are_new_files_shown = (known_step else traces.step()) is :move_new_in | :clear_up
+  if are_new_files_shown {
     check_contents(out, :shown)
-    for name in shown.reversed() {
+    for name in traces.shown.reversed() {
       out.remove(name, durable: false)
       sync_if_possible(out)
     }
   }
 
-  for name in earlier {
+  for name in traces.earlier {
     hidden = Place.earlier.prefix + name
     out.rename_new(hidden, name, durable: false) catch e {
       // A move that was cut short can leave a file under both names.
@@ -171,8 +199,8 @@ NotAsItWas is Shown {
   }
 }
 
-fn undo(out: io.Folder, was_empty: Bool) {
-  keep_trying(() => put_back(out, was_empty)) catch e {
+fn undo(out: io.Folder, known_step: Step?) {
+  keep_trying(() => put_back(out, known_step)) catch e {
     fail NotAsItWas.hidden(out.name_of(Place.earlier.folder), "{e}")
   }
 
@@ -180,18 +208,10 @@ fn undo(out: io.Folder, was_empty: Bool) {
   keep_trying(() => clear_up(out)) catch _ {}
 }
 
-// Undoes the work of a run that was cut off, unless all its files were in place. Once it had begun
-// to clear up they were, even if the user has since taken a picture away.
+// Undoes the work of a run that was cut off, unless all its files were in place.
 fn recover(out: io.Folder) {
-  has_new = out.exists(Place.new.folder)
-  if not has_new and not out.exists(Place.earlier.folder) { return }
-  if files_at(out, :earlier).has(out_folder.costs_name)
-      and files_at(out, :shown).size >= if has_new { 3 } else { 2 } {
-    check_contents(out, :earlier)
-  } else {
-    undo(out, false)
-  }
-
+  step = unfinished_step(out) else return
+  if step == :clear_up { check_contents(out, :earlier) } else { undo(out, none) }
   clear_up(out)
 }
 
@@ -200,6 +220,39 @@ fn each_file<E>(wall: Wall, joined: Joined, write: fn(Str, [u8]) fails E) {
   map = report.source_map(joined.sources, u16(wall.picture_count()))
   write(out_folder.map_name, netpbm.encode(map))
   write(out_folder.costs_name, report.costs(wall, joined))
+}
+
+fn write_new(out: io.Folder, wall: Wall, joined: Joined) {
+  out.make_folders(Place.new.folder)
+  out.make_folders(Place.earlier.folder)
+  each_file(wall, joined, (name, bytes) => {
+    file = out.create_new(Place.new.prefix + name, none)
+    file.add(bytes)
+    file.sync()
+  })
+}
+
+// Returns the names of the files that it moved.
+fn move_earlier_out(out: io.Folder) -> List<Text> {
+  check_names(out)  // Again, since writing takes a while.
+  earlier = files_at(out, :shown)
+  for name in earlier.reversed() { out.rename(name, Place.earlier.prefix + name) }
+  check_contents(out, :earlier)  // Again, now that nothing can take these files' names.
+  earlier
+}
+
+fn move_new_in(out: io.Folder, kind: Kind) {
+  for name in [out_folder.costs_name, out_folder.mosaic_name(kind), out_folder.map_name] {
+    out.rename_new(Place.new.prefix + name, name)
+  }
+}
+
+// Removes the hidden folders, unless something else has been put in them.
+fn clear_up(out: io.Folder) {
+  for place in [Place.new, :earlier] {
+    for name in files_at(out, place).reversed() { out.remove(place.prefix + name) }
+    _ = out.remove_folder_if_empty(place.folder)
+  }
 }
 
 fn replace_files(options: Options, wall: Wall, joined: Joined) {
@@ -233,29 +286,17 @@ fn replace_files(options: Options, wall: Wall, joined: Joined) {
   check_contents(out, :shown)
   recover(out)
 
-  var was_empty = false
+  var known_step: Step? = none
   {
     io.sync_parent(options.out.path())  // The run that made it may have been killed before this.
-    out.make_folders(Place.new.folder)
-    out.make_folders(Place.earlier.folder)
-    each_file(wall, joined, (name, bytes) => {
-      file = out.create_new(Place.new.prefix + name, none)
-      file.add(bytes)
-      file.sync()
-    })
+    write_new(out, wall, joined)
+    moved = move_earlier_out(out)
 
-    check_names(out)  // Again, since writing takes a while.
-    earlier = files_at(out, :shown)
-    for name in earlier.reversed() { out.rename(name, Place.earlier.prefix + name) }
-    check_contents(out, :earlier)  // Again, now that nothing can take these files' names.
-
-    was_empty = earlier.is_empty()
-    mosaic_name = out_folder.mosaic_name(wall.format.kind)
-    for name in [out_folder.costs_name, mosaic_name, out_folder.map_name] {
-      out.rename_new(Place.new.prefix + name, name)
-    }
+    // With nothing moved aside, the traces won't show that the next step has begun.
+    if moved.is_empty() { known_step = :move_new_in }
+    move_new_in(out, wall.format.kind)
   } catch e {
-    undo(out, was_empty)
+    undo(out, known_step)
     if e is io.Error { reason, .. } { fail reason }
     fail e
   }
