@@ -2,7 +2,7 @@
 //   [--replace]
 //
 // Reads the pictures, joins them, and saves the mosaic, its map and the seams' costs.
-part saving
+part saving, earlier_result
 
 import cli
 import error

@@ -82,63 +82,20 @@ InTheWay is Shown {
   }
 }
 
-// Fails unless the folder has just an earlier result, and what a killed run may have left.
-fn check_names(out: io.Folder) {
-  claim if succeeds { out_folder.find_stranger never returned some(_) }
-
-  var names = out.list_names()
-  for place in [Place.new, :earlier] {
-    if out.stat(place.folder)?.kind != :folder { continue }
-    names.retain(name => name != place.folder)
-    own = files_at(out, place)
-    for name in out.list_names(place.folder) {
-      if not own.has(name) { fail InTheWay.stranger(place.prefix + name) }
-    }
-  }
-
-  is_half_moved = names == [out_folder.costs_name]
-    and unfinished_step(out) is some(:move_earlier_out | :move_new_in)
-  if not is_half_moved and out_folder.find_stranger(names) is some(index) {
-    fail InTheWay.stranger(names[index])
-  }
-
-  for name in names {
-    if out.stat(name)?.kind != :file { fail InTheWay.stranger(name) }
-  }
-}
-
-fn leads_to(path: Path, file: io.Stat) -> Bool {
+fn is_path_to(path: Path, file: io.Stat) -> Bool {
   io.stat(path) is some(found) and found.is_same_file(file)
 }
 
 // Fails if a file that would be deleted is among this run's inputs, under any name.
 fn check_inputs(out: io.Folder, inputs: [Path]) {
-  claim if succeeds { leads_to never returned true }
+  claim if succeeds { is_path_to never returned true }
 
   for place in Place.all {
     for name in files_at(out, place) {
       file = out.stat(place.prefix + name) else continue
       for input in inputs {
-        if leads_to(input, file) { fail InTheWay.input(place.prefix + name) }
+        if is_path_to(input, file) { fail InTheWay.input(place.prefix + name) }
       }
-    }
-  }
-}
-
-// Fails unless any costs and pictures' headers there are as a run writes them, for one size of
-// mosaic.
-fn check_contents(out: io.Folder, place: Place) {
-  names = files_at(out, place)
-  first = names.first() else return
-  if first != out_folder.costs_name { fail InTheWay.stranger(first) }
-  (width, height) =
-    report.mosaic_size(out.read(place.prefix + first)) else fail InTheWay.stranger(first)
-  for name in names[1..] {
-    var start = List.filled(netpbm.max_header_size, u8(0))
-    size = out.open(place.prefix + name).read_at(0, edit start)
-    kind: Kind = if name == out_folder.mosaic_name(:color) { :color } else { :gray }
-    if not netpbm.has_encoded_header(start[..size], kind, width, height) {
-      fail InTheWay.stranger(name)
     }
   }
 }
