@@ -21,44 +21,38 @@ fn Flaw.blamed_file(self) -> Text {
 }
 
 fn find_flaw(names: [Text]) -> Flaw? {
-  claim if result is none {
-    every name in names {
-      name is "mosaic.pgm" | "mosaic.ppm" | "sources.pgm" | "costs.txt"
-    }
+  claim (result is none) == (names.size == 0 or is_result(names))
+  claim if result is some(:no_picture) {
+    every name in names { name == "costs.txt" }
   }
-
-  claim if result is none and names.size > 0 { names.has("costs.txt") }
 
   if names.first_where(name => not out_folder.result_names.has(name)) is some(name) {
     return :stranger(name)
   }
 
+  if names.is_empty() { return none }
   if lacks_costs(names) { return :no_costs(names[0]) }
-  if names == [out_folder.costs_name] { return :no_picture }
+  if names.all(name => name == out_folder.costs_name) { return :no_picture }
   has_both = names.has(out_folder.mosaic_name(:gray)) and names.has(out_folder.mosaic_name(:color))
   if has_both { :second_mosaic } else { none }
 }
 
 // A photograph could have a result's name, so only the costs can vouch for a picture.
-fn lacks_costs(names: [Text]) -> Bool {
-  not names.is_empty() and not names.has(Text(out_folder.costs_name))
-}
+fn lacks_costs(names: [Text]) -> Bool { not names.has(Text(out_folder.costs_name)) }
 
 // Fails unless the folder has just an earlier result, and what a killed run may have left.
 fn check_names(out: io.Folder) {
   claim if succeeds {
-    every find_flaw(_) returned flaw { flaw is none | some(:no_picture) }
+    any io.Folder.list_names(_, path) returned listing { path == "" and is_replaceable(listing) }
   }
 
-  var names = out.list_names()
-  for place in [Place.new, :earlier] {
-    if out.stat(place.folder)?.kind != :folder { continue }
-    names.retain(name => name != place.folder)
-    own = files_at(out, place)
-    for name in out.list_names(place.folder) {
-      if not own.has(name) { fail InTheWay.stranger(place.prefix + name) }
-    }
-  }
+  listing = out.list_names()
+  has_new = check_leftovers(out, :new)
+  has_earlier = check_leftovers(out, :earlier)
+  names = listing.filter(name => {
+    not (has_new and name == Place.new.folder)
+      and not (has_earlier and name == Place.earlier.folder)
+  })
 
   if find_flaw(names) is some(flaw) {
     is_half_moved =
@@ -71,12 +65,26 @@ fn check_names(out: io.Folder) {
   }
 }
 
+// Returns whether a hidden folder is there, and fails if it has anything but a result's files.
+fn check_leftovers(out: io.Folder, place: Place) -> Bool {
+  claim if succeeds and result { has_only_result_names(place.folder) }
+
+  if out.stat(place.folder)?.kind != :folder { return false }
+  own = files_at(out, place)
+  for name in out.list_names(place.folder) {
+    if not own.has(name) { fail InTheWay.stranger(place.prefix + name) }
+  }
+
+  true
+}
+
 // Fails unless any costs and pictures' headers there are as a run writes them, for one size of
 // mosaic.
 fn check_contents(out: io.Folder, place: Place) {
   names = files_at(out, place)
+  if names.is_empty() { return }
   if lacks_costs(names) { fail InTheWay.stranger(names[0]) }
-  costs = names.first() else return
+  costs = names[0]
   (width, height) =
     report.mosaic_size(out.read(place.prefix + costs)) else fail InTheWay.stranger(costs)
   for name in names[1..] {
@@ -87,4 +95,46 @@ fn check_contents(out: io.Folder, place: Place) {
       fail InTheWay.stranger(name)
     }
   }
+}
+
+// The rest is the rule for names again, in terms that the claims use and the code doesn't.
+
+spec fn is_result_name(name: Str) -> Bool {
+  name is "mosaic.pgm" | "mosaic.ppm" | "sources.pgm" | "costs.txt"
+}
+
+// Whether a listing has the costs, a picture, and no second mosaic. It may have other names too.
+spec fn has_result(listing: [Text]) -> Bool {
+  listing.has("costs.txt")
+    and (listing.has("mosaic.pgm") or listing.has("mosaic.ppm") or listing.has("sources.pgm"))
+    and not (listing.has("mosaic.pgm") and listing.has("mosaic.ppm"))
+}
+
+spec fn is_result(names: [Text]) -> Bool {
+  has_result(names) and every name in names { is_result_name(name) }
+}
+
+// Whether a subfolder was listed, and had nothing but a result's names.
+spec fn has_only_result_names(folder: Str) -> Bool {
+  any io.Folder.list_names(_, path) returned listing {
+    path == folder and every name in listing { is_result_name(name) }
+  }
+}
+
+spec fn is_leftover(name: Str) -> Bool {
+  name is ".seams-new" | ".seams-earlier" and has_only_result_names(name)
+}
+
+// Whether a folder's whole listing is, apart from any leftovers, empty or an earlier result. While
+// a hidden folder is there, it may be the costs alone.
+spec fn is_replaceable(listing: [Text]) -> Bool {
+  every name in listing { is_result_name(name) or is_leftover(name) }
+    and (has_result(listing)
+      or every name in listing { not is_result_name(name) }
+      or (has_hidden_folder()
+        and every name in listing { name == "costs.txt" or not is_result_name(name) }))
+}
+
+spec fn has_hidden_folder() -> Bool {
+  any io.Folder.exists(_, path) returned true { path is ".seams-new" | ".seams-earlier" }
 }
