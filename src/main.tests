@@ -7,11 +7,31 @@ import file_details
 import sim
 
 const both = "west --at 0,0 east --at 1,0"
+const wider = "west --at 0,0 east --at 2,0"
 
-// In the four columns that overlap, the scores are 5, 0, 0 and 3.
-fn with_pictures(scene: fn()) {
-  files = [("west", "P2 5 1 9  1 1 1 1 1\n"), ("east", "P2 5 1 9  6 1 1 4 7\n")]
+// A photograph of the user's, which no run may delete.
+const north = "P2 1 1 9  7\n"
+
+fn with_files(files: [(Str, Str)], scene: fn()) {
   scenarios.run(main, autostart: false, files: files.map(x => (x.0, x.1.bytes)), scene)
+}
+
+fn with_empty_disk(scene: fn()) { with_files([], scene) }
+
+// Two pictures of one row. In the four columns that `both` overlaps, the scores are 5, 0, 0 and 3.
+fn with_pictures(scene: fn()) {
+  with_files([("west", "P2 5 1 9  1 1 1 1 1\n"), ("east", "P2 5 1 9  6 1 1 4 7\n")], scene)
+}
+
+// Two pictures of three rows, and marks for a cobble that the cheapest seam would split.
+fn with_small_wall(scene: fn()) {
+  files = [
+    ("west", "P2 4 3 255  50 50 52 60  50 51 50 58  50 53 50 57\n"),
+    ("east", "P2 4 3 255  54 53 70 70  55 51 66 70  59 52 64 70\n"),
+    ("cobble", "P2 5 3 255  0 0 255 0 0  0 255 255 255 0  0 0 255 0 0\n"),
+  ]
+
+  with_files(files, scene)
 }
 
 fn expect_failure(command: Str, exit_code: u8, message: Str) {
@@ -65,7 +85,7 @@ test "a second layer of marks is refused, so that the first isn't left unprotect
 // Picture n is two pixels wide, and shows 200 times n in both.
 test "the saved map names each of many pictures, in two bytes beyond 255" with scenarios {
   count = each(4, 255, 256, 300)
-  with_pictures(() => {
+  with_empty_disk(() => {
     var command = "", costs = ""
     for n in 1..=count {
       write_file("p{n}", "P2 2 1 65535  {200 * n} {200 * n}\n")
@@ -96,7 +116,7 @@ fn saved_samples(path: Str, width: Int, maximum: Int) -> List<Int> {
 }
 
 test "each join's line has its own costs, which can pass 16 bits" with scenarios {
-  with_pictures(() => {
+  with_empty_disk(() => {
     write_file("west", "P2 3 1 65535  0 0 0\n")
     write_file("middle", "P2 4 1 65535  40000 9000 9000 9000\n")
     write_file("east", "P2 3 1 65535  9300 9700 5\n")
@@ -111,7 +131,7 @@ test "each join's line has its own costs, which can pass 16 bits" with scenarios
 }
 
 test "a tall join of black to white costs more than 32 bits hold" with scenarios {
-  with_pictures(() => {
+  with_empty_disk(() => {
     header = "P5 2 33000 65535\n"
     write_file("west", concat([header, List.filled(4 * 33_000, u8(0))]))
     write_file("east", concat([header, List.filled(4 * 33_000, u8(255))]))
@@ -123,7 +143,7 @@ test "a tall join of black to white costs more than 32 bits hold" with scenarios
 }
 
 test "color pictures that aren't level are cropped to the rows that they share" with scenarios {
-  with_pictures(() => {
+  with_empty_disk(() => {
     write_file("west", "P6 2 2 255\nabcdefghijkl")
     write_file("east", "P6 2 2 255\njklmnopqrstu")
     expect run_command("west --at -7,-1 east --at -6,0 --out out").exit_code == 0
@@ -132,7 +152,7 @@ test "color pictures that aren't level are cropped to the rows that they share" 
 }
 
 test "the last line shows that rows were dropped" with scenarios {
-  with_pictures(() => {
+  with_empty_disk(() => {
     write_file("west", "P2 3 3 255  1 2 3  4 5 6  7 8 9\n")
     write_file("east", "P2 3 3 255  9 5 3  4 5 6  7 8 9\n")
     costs = "pictures 1 and 2: new seam 2, old seam 2 (legal)\nmosaic: 4 by 1 at 5,-1\n"
@@ -153,7 +173,7 @@ test "a feature that no picture holds is refused, and nothing is saved" with sce
 
 // The mosaic begins at -3,11 on the wall. The feature fits neither of the last two pictures.
 test "a refusal gives its join, and a column and row of the mosaic" with scenarios {
-  with_pictures(() => {
+  with_empty_disk(() => {
     write_file("photo", "P2 3 4 9  1 1 1  1 1 1  1 1 1  1 1 1\n")
     write_file("marks", "P2 7 3 1  0 0 0 0 0 0 0  0 0 0 1 1 0 0  0 0 0 0 0 1 0\n")
     expect_failure(
@@ -189,7 +209,7 @@ test "neither a photograph nor an earlier result is overwritten" with scenarios 
   with_pictures(() => {
     expect run_command("{both} --out first").exit_code == 0
     for name in ["west", "first"] {
-      expect run_command("west --at 0,0 east --at 2,0 --out {name}") == CommandResult {
+      expect run_command("{wider} --out {name}") == CommandResult {
         exit_code: 3,
         stderr: "seams: can't save \"{name}\": it already exists\n",
       }
@@ -203,7 +223,7 @@ test "neither a photograph nor an earlier result is overwritten" with scenarios 
 test "of two runs that save to one folder at once, only one does" with scenarios {
   with_pictures(() => {
     narrow = start_command("{both} --out out")
-    wide = start_command("west --at 0,0 east --at 2,0 --out out")
+    wide = start_command("{wider} --out out")
     exit_codes = (narrow.wait_for_exit(1m), wide.wait_for_exit(1m))
     expect exit_codes == (0, 3) or exit_codes == (3, 0)
     for name in ["mosaic", "sources"] {
@@ -228,7 +248,7 @@ fn expect_join(command: Str, costs: Str, map: Str) {
 }
 
 test "a seam between tiers can run where the old one can't" with scenarios {
-  with_pictures(() => {
+  with_empty_disk(() => {
     write_file("a", "P2 4 4 255  50 50 50 50  50 50 50 50  50 50 50 50  50 50 50 50\n")
     write_file("b", "P2 4 4 255  51 51 51 70  70 52 52 70  70 51 51 51  50 50 50 50\n")
     expect_join(
@@ -240,7 +260,7 @@ test "a seam between tiers can run where the old one can't" with scenarios {
 }
 
 test "the mosaic has just the columns that every tier has" with scenarios {
-  with_pictures(() => {
+  with_empty_disk(() => {
     write_file("a", "P2 4 4 255  34 36 12 26  42 41 35 29  40 32 47 23  42 18 28 18\n")
     write_file("b", "P2 4 4 255  16 49 26 44  48 19 29 16  14 31 40 45  16 32 37 30\n")
     write_file("c", "P2 3 3 255  49 23 45  40 38 43  26 13 45\n")
@@ -259,7 +279,7 @@ test "the mosaic has just the columns that every tier has" with scenarios {
 }
 
 test "a feature that only the lower tier holds comes from there" with scenarios {
-  with_pictures(() => {
+  with_empty_disk(() => {
     write_file("a", "P2 4 3 255  18 46 14 26  17 41 38 40  34 23 16 41\n")
     write_file("b", "P2 4 3 255  11 34 37 48  10 38 27 24  47 16 30 11\n")
     write_file("c", "P2 5 3 255  11 11 44 10 34  23 37 11 43 24  38 41 45 24 32\n")
@@ -277,7 +297,7 @@ test "a feature that only the lower tier holds comes from there" with scenarios 
 }
 
 test "a feature that only the upper tier holds comes from there" with scenarios {
-  with_pictures(() => {
+  with_empty_disk(() => {
     write_file("a", "P2 3 3 255  18 46 14  26 17 41  38 40 34\n")
     write_file("b", "P2 5 3 255  23 16 41 11 34  37 48 10 38 27  24 47 16 30 11\n")
     write_file("c", "P2 4 3 255  11 11 44 10  34 23 37 11  43 24 38 41\n")
@@ -295,7 +315,7 @@ test "a feature that only the upper tier holds comes from there" with scenarios 
 }
 
 test "a feature waits for the tier that holds it" with scenarios {
-  with_pictures(() => {
+  with_empty_disk(() => {
     write_file("a", "P2 3 4 255  34 36 12  26 42 41  35 29 40  32 47 23\n")
     write_file("b", "P2 3 4 255  42 18 28  18 16 49  26 44 48  19 29 16\n")
     write_file("c", "P2 3 4 255  14 31 40  45 16 32  37 30 49  23 45 40\n")
@@ -311,7 +331,7 @@ test "a feature waits for the tier that holds it" with scenarios {
 }
 
 test "a feature that no tier holds is refused" with scenarios {
-  with_pictures(() => {
+  with_empty_disk(() => {
     write_file("a", "P2 4 3 255  18 46 14 26  17 41 38 40  34 23 16 41\n")
     write_file("b", "P2 4 3 255  11 34 37 48  10 38 27 24  47 16 30 11\n")
     write_file("c", "P2 5 3 255  11 11 44 10 34  23 37 11 43 24  38 41 45 24 32\n")
@@ -326,7 +346,7 @@ test "a feature that no tier holds is refused" with scenarios {
 }
 
 test "a tier that doesn't overlap the rows shared above it is refused" with scenarios {
-  with_pictures(() => {
+  with_empty_disk(() => {
     write_file("a", "P2 3 3 255  1 2 3  1 2 3  1 2 3\n")
     write_file("b", "P2 3 3 255  1 2 3  1 2 3  1 2 3\n")
     write_file("c", "P2 4 2 255  1 2 3 4  1 2 3 4\n")
@@ -365,7 +385,7 @@ test "wrong counts are explained" with scenarios {
 }
 
 test "a wrong layout is explained, by tier" with scenarios {
-  with_pictures(() => {
+  with_empty_disk(() => {
     write_file("a", "P2 2 2 9  1 1  1 1\n")
     write_file("deep", "P2 2 2 99  1 1  1 1\n")
     for (rest, message) in [
@@ -384,16 +404,26 @@ test "a wrong layout is explained, by tier" with scenarios {
   })
 }
 
+// Files' contents, by their paths.
+type Files = Map<Text, List<u8>>
+
 // Every file on the machine.
-fn all_files() -> Map<Text, List<u8>> { main_host().edit_disk(disk => disk.files) }
+fn all_files() -> Files { main_host().edit_disk(disk => disk.files) }
 
 // The files in a folder, by their names there.
-fn files_in(folder: Str) -> Map<Text, List<u8>> {
-  var files = Map<Text, List<u8>>()
+fn files_in(folder: Str) -> Files {
+  var files = Files()
   for path, bytes in all_files() {
     if path.strip_prefix("{folder}/") is some(name) { files[name] = bytes }
   }
 
+  files
+}
+
+// The files in `out` that aren't hidden.
+fn shown_files() -> Files {
+  var files = files_in("out")
+  files.retain((path, _) => not path.starts_with("."))
   files
 }
 
@@ -409,20 +439,13 @@ fn expect_as_new(command: Str, fresh: Str) {
   expect files_in(fresh).size == 3 and files_in("out") == files_in(fresh)
 }
 
-fn write_small_wall() {
-  write_file("west", "P2 4 3 255  50 50 52 60  50 51 50 58  50 53 50 57\n")
-  write_file("east", "P2 4 3 255  54 53 70 70  55 51 66 70  59 52 64 70\n")
-  write_file("low", "P2 5 3 255  50 52 51 80 90  70 75 53 65 70  40 40 40 40 40\n")
-  write_file("cobble", "P2 5 3 255  0 0 255 0 0  0 255 255 255 0  0 0 255 0 0\n")
-  write_file("layer", "P2 5 3 255  0 0 0 0 0  255 255 255 255 255  0 0 0 0 0\n")
-}
-
 const small_wall_costs =
   "pictures 1 and 2: new seam 18, old seam 18 (legal)\nmosaic: 5 by 3 at 0,0\n"
 
 test "a wall is joined again and again in one folder, which keeps the last success" with scenarios {
-  with_pictures(() => {
-    write_small_wall()
+  with_small_wall(() => {
+    write_file("low", "P2 5 3 255  50 52 51 80 90  70 75 53 65 70  40 40 40 40 40\n")
+    write_file("layer", "P2 5 3 255  0 0 0 0 0  255 255 255 255 255  0 0 0 0 0\n")
     expect_join(both, small_wall_costs, "11222 11222 11222")
     expect_no_change("{both} --marks cobble --out out", 3, "can't save \"out\": it already exists")
 
@@ -460,8 +483,7 @@ test "a plain picture or marks file that's cut off inside its last sample is ref
     ("east", "P2\n4 3\n255\n54 53 70 70\n55 51 66 70\n59 52 64 7"),
     ("cobble", "P3\n5 3\n255\n{"0 ".repeat(44)}25"),
   )
-  with_pictures(() => {
-    write_small_wall()
+  with_small_wall(() => {
     write_file(name, contents)
     expect_no_change(
       "{both} --marks cobble --out out",
@@ -472,8 +494,7 @@ test "a plain picture or marks file that's cut off inside its last sample is ref
 }
 
 test "a blank after a plain picture's last sample is enough" with scenarios {
-  with_pictures(() => {
-    write_small_wall()
+  with_small_wall(() => {
     write_small_result()
     write_file("east", "P2\n4 3\n255\n54 53 70 70\n55 51 66 70\n59 52 64 70 ")
     expect_join("{both} --replace", small_wall_costs, "11222 11222 11222")
@@ -481,8 +502,7 @@ test "a blank after a plain picture's last sample is enough" with scenarios {
 }
 
 test "--replace makes no difference to a new folder" with scenarios {
-  with_pictures(() => {
-    write_small_wall()
+  with_small_wall(() => {
     expect_join("{both} --replace", small_wall_costs, "11222 11222 11222")
     expect_as_new(both, "fresh")
   })
@@ -530,14 +550,13 @@ test "a photograph that's kept in the folder is never replaced" with scenarios {
   path = each("north.pgm", ".north", "day2/north.pgm", "mosaic.ppm")
   with_pictures(() => {
     if has_result { expect run_command("{both} --out out").exit_code == 0 }
-    write_file("out/{path}", "P2 1 1 9  7\n")
+    write_file("out/{path}", north)
     expect_kept(both, path.cut('/').0, not_a_result)
   })
 }
 
 test "two photographs with a result's names aren't replaced" with scenarios {
-  with_pictures(() => {
-    write_small_wall()
+  with_small_wall(() => {
     write_file("out/mosaic.ppm", "P6\n2 1\n255\nABCDEF")
     write_file("out/sources.pgm", "P2\n4 3\n255\n50 50 52 60\n50 51 50 58\n50 53 50 57\n")
     expect_kept(both, "mosaic.ppm", not_a_result)
@@ -562,8 +581,7 @@ test "a result with a note, a retouched mosaic or another map isn't replaced" wi
     ("mosaic.pgm", Text("P5\n# retouched\n5 3\n255\n225FF233BF254@F")),
     ("sources.pgm", Text("P5\n4 3\n255\nABCDEFGHIJKL")),
   )
-  with_pictures(() => {
-    write_small_wall()
+  with_small_wall(() => {
     write_small_result()
     write_file("out/{name}", contents)
     expect_kept(both, name, not_a_result)
@@ -572,8 +590,7 @@ test "a result with a note, a retouched mosaic or another map isn't replaced" wi
 
 test "an untouched result is replaced, even without its mosaic or its map" with scenarios {
   missing: Str? = each(none, "mosaic.pgm", "sources.pgm")
-  with_pictures(() => {
-    write_small_wall()
+  with_small_wall(() => {
     write_small_result()
     if missing is some(name) { remove_file("out/{name}") }
     expect_join(
@@ -607,7 +624,7 @@ fn is_line_of_join(line: [u8]) -> Bool {
 }
 
 // A plain model of the rule for an earlier result, given a folder's files by their names.
-fn is_result(files: Map<Text, List<u8>>) -> Bool {
+fn is_result(files: Files) -> Bool {
   costs = files.get("costs.txt") else return false
   var lines = (costs.strip_suffix("\n") else return false).split('\n').list()
   last = lines.pop() else return false
@@ -645,7 +662,7 @@ table Scrap | text: Str {
 test "a result with any edit is replaced just if it still fits the rule, and otherwise kept" (
   scraps: [Scrap; 16],
 ) with scenarios {
-  with_pictures(() => {
+  with_empty_disk(() => {
     write_file("photo", "P6 3 1 999\n\u{1}a\u{1}b\u{1}c\u{1}d\u{1}e\u{1}f\u{1}g\u{1}h\u{1}i")
     write_file("deep", "P5 3 2 255\nabcdef")
     command = sim.one_of([
@@ -684,7 +701,7 @@ test "a subfolder or a link isn't taken for the result's file of that name" with
     if is_link {
       make_link("costs.txt", "out/mosaic.pgm")
     } else {
-      write_file("out/mosaic.pgm/north", "P2 1 1 9  7\n")
+      write_file("out/mosaic.pgm/north", north)
     }
 
     expect_kept(both, "mosaic.pgm", not_a_result)
@@ -711,16 +728,13 @@ test "--replace takes neither a photograph nor a link for its folder" with scena
     make_link("out", "link")
     for (name, kind) in [("west", "file"), ("link", "link")] {
       expect_no_change(
-        "west --at 0,0 east --at 2,0 --out {name} --replace",
+        "{wider} --out {name} --replace",
         3,
         "can't save \"{name}\": it's a {kind}, and only a folder can be replaced",
       )
     }
   })
 }
-
-const north = "P2 1 1 9  7\n"
-const wider = "west --at 0,0 east --at 2,0"
 
 test "two runs that replace one folder at once don't mix their results" with scenarios {
   has_result = each(false, true)
@@ -730,6 +744,17 @@ test "two runs that replace one folder at once don't mix their results" with sce
     }
 
     check_concurrent("{both} --out out --replace", "{wider} --out out --replace", busy: ["busy"])
+  })
+}
+
+// A local disk, a network share, and a memory card.
+type DiskKind = ext4 | nfs | exfat
+
+fn use_disk(kind: DiskKind) {
+  main_host().edit_disk(disk => {
+    disk.supports_swaps = kind == :ext4
+    disk.supports_new_renames = kind == :ext4
+    disk.supports_links = kind != :exfat
   })
 }
 
@@ -759,9 +784,9 @@ fn replace_with_each_fault(
 type Held = earlier | new
 
 test "a run that can't save leaves the earlier result, whichever call fails" with scenarios {
-  can_swap = each(true, false)
+  kind = each(DiskKind.all)
   with_pictures(() => {
-    main_host().edit_disk(disk => { disk.supports_swaps = can_swap })
+    use_disk(kind)
     replace_with_each_fault(
       step => main_host().edit_disk(disk => { disk.failing_calls = [step] }),
       () => main_host().edit_disk(disk => replace(edit disk.failing_calls, []).is_empty()),
@@ -817,12 +842,12 @@ test "a photograph that's put in the folder while the new files are written is k
         1m,
         () => run_command("{wider} --out out --replace"),
         _ => {
-          write_file("out/north", "P2 1 1 9  7\n")
+          write_file("out/north", north)
           read_file("out/.seams-new/costs.txt") is not none
         },
       )
 
-      expect result.exit_code == 3 and read_file("out/north") == "P2 1 1 9  7\n"
+      expect result.exit_code == 3 and read_file("out/north") == north
       main_host().run_function(() => io.remove("out/north") catch e { panic("{e}") })
       expect files_in("out") == earlier
       if is_written == true { break }
@@ -924,34 +949,10 @@ test "a photograph that arrives at any step is kept, even under the mosaic's nam
   })
 }
 
-// A local disk, a network share, and a memory card.
-type DiskKind = ext4 | nfs | exfat
-
-fn use_disk(kind: DiskKind) {
-  main_host().edit_disk(disk => {
-    disk.supports_swaps = kind == :ext4
-    disk.supports_new_renames = kind == :ext4
-    disk.supports_links = kind != :exfat
-  })
-}
-
-// The files in `out` that aren't hidden.
-fn shown_files() -> Map<Text, List<u8>> {
-  var files = files_in("out")
-  files.retain((path, _) => not path.starts_with("."))
-  files
-}
-
-fn is_among(files: Map<Text, List<u8>>, all: Map<Text, List<u8>>) -> Bool {
-  files.all((name, file) => all.get(name) == file)
-}
+fn is_among(files: Files, all: Files) -> Bool { files.all((name, file) => all.get(name) == file) }
 
 // What the exit code and the message say of the earlier result has to be so.
-fn expect_true_report(
-  result: CommandResult,
-  earlier: Map<Text, List<u8>>,
-  fresh: Map<Text, List<u8>>,
-) {
+fn expect_true_report(result: CommandResult, earlier: Files, fresh: Files) {
   shown = shown_files()
   expect result.exit_code is 0 | 3
   expect is_among(shown, earlier) or is_among(shown, fresh)
@@ -1025,7 +1026,7 @@ test "whatever fails in two runs, no results are mixed, and the next run clears 
 }
 
 // Replaces a result again and again, and kills each run one step later, until one gets to its end.
-fn kill_at_each_step(then: fn(Map<Text, List<u8>>)) {
+fn kill_at_each_step(then: fn(Files)) {
   expect run_command("{wider} --out fresh").exit_code == 0
   var operation = 0
   loop {

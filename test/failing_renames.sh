@@ -1,6 +1,6 @@
 #!/bin/sh
-# On a disk that can't swap folders, and whose renames start to fail, the built program saves, or
-# leaves the earlier result, or names the hidden folder that has it. strace makes the faults.
+# On a disk whose renames start to fail, the built program saves, or leaves the earlier result, or
+# names the hidden folder that has it. strace makes the faults.
 set -eu
 if ! strace -o /dev/null true; then
   echo "strace can't run here" > "$SKIP_FILE"
@@ -11,7 +11,8 @@ echo "P2 3 1 9  1 2 3" > photo
 "$PROGRAM" photo --at 0,0 photo --at 1,0 --out earlier > /dev/null
 "$PROGRAM" photo --at 0,0 photo --at 2,0 --out fresh > /dev/null
 
-# The disk is like NFS if it has hard links, and like exFAT if it hasn't.
+# Without renameat2, the disk can't rename a file only if its new name is free. It's then like NFS
+# if it has hard links, and like exFAT if it hasn't.
 for links in trace=all inject=linkat:error=EPERM; do
   for error in ENOSPC EIO; do
     for when in 2+ 2..3 1+ 4+ 6+; do
