@@ -829,60 +829,6 @@ test "a full disk leaves the earlier result" with scenarios {
   })
 }
 
-test "a photograph that's put in the folder while the new files are written is kept"
-    with scenarios {
-  with_pictures(() => {
-    expect run_command("{both} --out out").exit_code == 0
-    earlier = files_in("out")
-    var operation = 0
-    loop {
-      operation += 1
-      (result, is_written) = sim.pause_at_file_operation(
-        operation,
-        1m,
-        () => run_command("{wider} --out out --replace"),
-        _ => {
-          write_file("out/north", north)
-          read_file("out/.seams-new/costs.txt") is not none
-        },
-      )
-
-      expect result.exit_code == 3 and read_file("out/north") == north
-      main_host().run_function(() => io.remove("out/north") catch e { panic("{e}") })
-      expect files_in("out") == earlier
-      if is_written == true { break }
-    }
-  })
-}
-
-test "a photograph that arrives after the new costs are written is kept" with scenarios {
-  with_pictures(() => {
-    expect run_command("{both} --out out").exit_code == 0
-    var operation = 0
-    loop {
-      operation += 1
-      (_, has_arrived) = sim.pause_at_file_operation(
-        operation,
-        1m,
-        () => run_command("{wider} --out out --replace"),
-        _ => {
-          is_written = all_files().any((_, file) => file.contains("mosaic: 7 by 1"))
-          if is_written { write_file("out/north.pgm", north) }
-          is_written
-        },
-      )
-
-      if has_arrived is none { break }
-      if has_arrived == true {
-        expect read_file("out/north.pgm") == north
-        remove_file("out/north.pgm")
-      }
-
-      expect run_command("{both} --out out --replace").exit_code == 0
-    }
-  })
-}
-
 // What's at `out` before a run.
 type Start = result | empty | missing
 
@@ -900,53 +846,109 @@ fn begin_with(start: Start) {
   if start == :result { expect run_command("{both} --out out").exit_code == 0 }
 }
 
+// Runs --replace again and again from one start, and pauses each run one file operation later for
+// `interrupt`, until a run gets to its end first. `judge` is given the run's result, the files that
+// it started from, and what `interrupt` returned. The folder `fresh` has what the run should save.
+fn interrupt_each_step<T>(
+  start: Start,
+  interrupt: concurrent fn(Int) -> T,
+  judge: fn(CommandResult, Files, T),
+) {
+  expect run_command("{wider} --out fresh").exit_code == 0
+  var operation = 0
+  loop {
+    operation += 1
+    begin_with(start)
+    earlier = files_in("out")
+    (result, interruption) = sim.pause_at_file_operation(
+      operation,
+      1m,
+      () => run_command("{wider} --out out --replace"),
+      interrupt,
+    )
+
+    judge(result, earlier, interruption else break)
+  }
+
+  expect operation > 3
+}
+
+test "a photograph that's put in the folder while the new files are written is kept"
+    with scenarios {
+  set_time_limit(120s)
+  var was_written = false
+  with_pictures(
+    () => interrupt_each_step(
+      :result,
+      _ => {
+        write_file("out/north", north)
+        read_file("out/.seams-new/costs.txt") is not none
+      },
+      (result, earlier, is_written) => {
+        if was_written { return }  // A later one needn't stop the run.
+        was_written = is_written
+        expect result.exit_code == 3 and read_file("out/north") == north
+        remove_file("out/north")
+        expect files_in("out") == earlier
+      },
+    )
+  )
+
+  expect was_written
+}
+
+test "a photograph that arrives after the new costs are written is kept" with scenarios {
+  set_time_limit(120s)
+  with_pictures(
+    () => interrupt_each_step(
+      :result,
+      _ => {
+        is_written = all_files()
+          .any((path, file) => not path.starts_with("fresh/") and file.contains("mosaic: 7 by 1"))
+        if is_written { write_file("out/north.pgm", north) }
+        is_written
+      },
+      (_, _, has_arrived) => {
+        if has_arrived {
+          expect read_file("out/north.pgm") == north
+          remove_file("out/north.pgm")
+        }
+
+        expect run_command("{both} --out out --replace").exit_code == 0
+      },
+    )
+  )
+}
+
 // The paths of a file, of one in a folder, and of some that could pass for a run's own.
 const arrivals = ["north.pgm", "day2/mosaic.pgm", ".north", "mosaic.pgm.new"]
 
 test "whatever arrives at whatever moment is kept, beside one whole result" with scenarios {
   set_time_limit(120s)
   start = each(Start.all)
-  with_pictures(() => {
-    expect run_command("{wider} --out fresh").exit_code == 0
-    var operation = 0
-    loop {
-      operation += 1
-      begin_with(start)
-      earlier = files_in("out")
-      (result, arrival) = sim.pause_at_file_operation(
-        operation,
-        1m,
-        () => run_command("{wider} --out out --replace"),
-        _ => for path in arrivals { write_file("out/{path}", north) },
-      )
-
-      if arrival is none { break }
-      expect result.exit_code is 0 | 3
-      var expected = if result.exit_code == 0 { files_in("fresh") } else { earlier }
-      for path in arrivals { expected[path] = copy north.bytes }
-      expect files_in("out") == expected
-    }
-  })
+  with_pictures(
+    () => interrupt_each_step(
+      start,
+      _ => for path in arrivals { write_file("out/{path}", north) },
+      (result, earlier, _) => {
+        expect result.exit_code is 0 | 3
+        var expected = if result.exit_code == 0 { files_in("fresh") } else { copy earlier }
+        for path in arrivals { expected[path] = copy north.bytes }
+        expect files_in("out") == expected
+      },
+    )
+  )
 }
 
 test "a photograph that arrives at any step is kept, even under the mosaic's name" with scenarios {
   set_time_limit(120s)
-  with_pictures(() => {
-    var operation = 0
-    loop {
-      operation += 1
-      begin_with(:result)
-      (_, arrival) = sim.pause_at_file_operation(
-        operation,
-        1m,
-        () => run_command("{wider} --out out --replace"),
-        _ => write_file("out/mosaic.pgm", north),
-      )
-
-      if arrival is none { break }
-      expect read_file("out/mosaic.pgm") == north
-    }
-  })
+  with_pictures(
+    () => interrupt_each_step(
+      :result,
+      _ => write_file("out/mosaic.pgm", north),
+      (_, _, _) => { expect read_file("out/mosaic.pgm") == north },
+    )
+  )
 }
 
 fn is_among(files: Files, all: Files) -> Bool { files.all((name, file) => all.get(name) == file) }
@@ -1025,24 +1027,9 @@ test "whatever fails in two runs, no results are mixed, and the next run clears 
   })
 }
 
-// Replaces a result again and again, and kills each run one step later, until one gets to its end.
+// `then` is given the files that the killed run started from.
 fn kill_at_each_step(then: fn(Files)) {
-  expect run_command("{wider} --out fresh").exit_code == 0
-  var operation = 0
-  loop {
-    operation += 1
-    begin_with(:result)
-    earlier = files_in("out")
-    (_, kill) = sim.pause_at_file_operation(
-      operation,
-      1m,
-      () => run_command("{wider} --out out --replace"),
-      caller => sim.kill(caller),
-    )
-
-    if kill is none { break }
-    then(earlier)
-  }
+  interrupt_each_step(:result, caller => sim.kill(caller), (_, earlier, _) => then(earlier))
 }
 
 test "after a kill, a run that can't save still leaves one whole result" with scenarios {
