@@ -110,6 +110,44 @@ test "the last line shows that rows were dropped" with scenarios {
   })
 }
 
+test "a seam between color pictures goes round a diagonal feature" with scenarios {
+  with_empty_disk(() => {
+    write_file(
+      "a",
+      "P3 4 3 255  136 74 71 74 119 107 106 94 46 100 81 139\n"
+        + "40 47 139 56 45 55 46 48 101 44 131 51\n"
+        + "105 104 102 80 60 80 49 84 89 122 89 115\n",
+    )
+    write_file(
+      "b",
+      "P3 4 3 255  78 86 73 64 82 94 55 56 111 40 131 132\n"
+        + "88 50 112 62 45 87 98 117 123 140 109 88\n"
+        + "121 45 119 95 46 87 120 103 137 129 80 93\n",
+    )
+    write_file("marks", "P2 5 3 1  0 1 0 0 0  0 0 1 0 0  0 0 0 1 0\n")
+    expect_join(
+      "a --at 0,0 b --at 1,0 --marks marks",
+      "pictures 1 and 2: new seam 98, old seam 74 (splits a feature)\nmosaic: 5 by 3 at 0,0\n",
+      "12222 12222 12222",
+    )
+  })
+}
+
+test "three pictures of 16 bits can all overlap" with scenarios {
+  with_empty_disk(() => {
+    write_file("a", "P2 5 2 65535  40000 51000 12000 38000 24000  53000 15000 65000 50000 43000\n")
+    write_file("b", "P2 5 2 65535  52000 23000 50000 46000 24000  47000 54000 57000 30000 57000\n")
+    write_file("c", "P2 5 2 65535  62000 45000 35000 22000 65000  50000 63000 6000 20000 22000\n")
+    expect_join(
+      "a --at 0,0 b --at 1,0 c --at 2,0",
+      "pictures 1 and 2: new seam 41000, old seam 41000 (legal)\n"
+        + "pictures 2 and 3: new seam 46000, old seam 46000 (legal)\n"
+        + "mosaic: 7 by 2 at 0,0\n",
+      "1112333 1112333",
+    )
+  })
+}
+
 test "a feature that no picture holds is refused, and nothing is saved" with scenarios {
   with_pictures(() => {
     write_file("marks", "P2 6 1 1  1 1 1 1 1 1\n")
@@ -130,6 +168,18 @@ test "a refusal gives its join, and a column and row of the mosaic" with scenari
       "photo --at -3,10 photo --at -1,11 photo --at 1,10 --marks marks",
       1,
       "can't join pictures 2 and 3: no picture holds all of the feature marked at 5,2",
+    )
+  })
+}
+
+test "a feature that only a corner holds together is refused as one" with scenarios {
+  with_empty_disk(() => {
+    write_file("a", "P2 3 2 255  1 2 3  4 5 6\n")
+    write_file("marks", "P2 7 2 1  0 0 0 1 1 0 0  0 0 0 0 0 1 0\n")
+    expect_failure(
+      "a --at 0,0 a --at 2,0 a --at 4,0 --marks marks",
+      1,
+      "can't join pictures 2 and 3: no picture holds all of the feature marked at 5,1",
     )
   })
 }

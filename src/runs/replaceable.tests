@@ -191,6 +191,13 @@ test "a run doesn't replace a file that it reads, by whatever name" with scenari
   })
 }
 
+test "an untouched mosaic isn't replaced by a run that extends it" with scenarios {
+  with_small_wall(() => {
+    write_small_result()
+    expect_kept("out/mosaic.pgm --at 0,0 east --at 3,0", "mosaic.pgm", "this run reads")
+  })
+}
+
 test "--replace takes neither a photograph nor a link for its folder" with scenarios {
   with_pictures(() => {
     expect run_command("{both} --out out").exit_code == 0
@@ -202,6 +209,45 @@ test "--replace takes neither a photograph nor a link for its folder" with scena
         "can't save \"{name}\": it's a {kind}, and only a folder can be replaced",
       )
     }
+  })
+}
+
+// What a run leaves if it's killed just after its costs have moved in.
+fn write_half_moved_result() {
+  write_small_result()
+  for name, contents in files_in("out") {
+    write_file("out/.seams-earlier/{name}", contents)
+    if name != "costs.txt" {
+      write_file("out/.seams-new/{name}", contents)
+      remove_file("out/{name}")
+    }
+  }
+}
+
+test "costs alone are replaced if a killed run left them so" with scenarios {
+  with_small_wall(() => {
+    write_half_moved_result()
+    expect_join(
+      "{both} --marks cobble --replace",
+      "pictures 1 and 2: new seam 28, old seam 18 (splits a feature)\nmosaic: 5 by 3 at 0,0\n",
+      "12222 12222 12222",
+    )
+    expect files_in("out").keys().sorted() == ["costs.txt", "mosaic.pgm", "sources.pgm"]
+  })
+}
+
+test "costs alone are kept if no run left them so" with scenarios {
+  with_small_wall(() => {
+    write_file("out/costs.txt", small_wall_costs)
+    expect_kept(both, "costs.txt", not_a_result)
+  })
+}
+
+test "a photograph among a killed run's leftovers keeps them all as they are" with scenarios {
+  with_small_wall(() => {
+    write_half_moved_result()
+    write_file("out/.seams-earlier/north.pgm", north)
+    expect_kept(both, ".seams-earlier/north.pgm", not_a_result)
   })
 }
 

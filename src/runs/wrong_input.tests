@@ -113,3 +113,12 @@ test "a blank after a plain picture's last sample is enough" with scenarios {
     expect_join("{both} --replace", small_wall_costs, "11222 11222 11222")
   })
 }
+
+test "a raw picture whose header ends in CR LF is refused, even with its last byte cut off"
+    with scenarios {
+  with_empty_disk(() => {
+    write_file("a", "P2 3 2 255  1 2 3  4 5 6\n")
+    write_file("b", "P5\r\n3 2\r\n255\r\nABCDE")
+    expect_failure("a --at 0,0 b --at 1,0", 2, "\"b\": it ends before its last pixel")
+  })
+}
