@@ -87,4 +87,4 @@ Each of the C module's scores is checked to be the difference in brightness, and
 - That a replaced folder holds just what a new one would.
 - That the earlier result stays as it was if a run is refused, is given wrong input or can't save, or else that the message says truly where it is.
 
-`stet prove --list-claims` lists the claims themselves. The main ones are on `assemble` in src/tiers.stet for the whole wall, and in src/mosaic.stet for one tier. Their terms are defined in src/tier_rules.stet and src/mosaic_rules.stet.
+`stet prove --list-claims` lists the claims themselves. The main ones are on `assemble` in src/tiers.stet for the whole wall, and on `join_strip` in src/mosaic.stet for one tier. Their terms are defined in src/tier_rules.stet and src/mosaic_rules.stet.

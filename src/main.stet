@@ -181,14 +181,8 @@ fn run(options: Options) {
   wall = read_wall(options)
   marks = read_marks(options.marks, wall)
   joined = tiers.assemble(wall, marks) catch refusal {
-    parts = if refusal.index is some(index) {
-      "pictures {index} and {index + 1}"
-    } else {
-      "the tiers"
-    }
-
     fail Failure.refused(
-      "can't join {parts}: "
+      "can't join {refusal.parts}: "
         + "no picture holds all of the feature marked at {refusal.at.x},{refusal.at.y}"
     )
   }

@@ -30,10 +30,10 @@ pub data Mosaic {
 }
 
 // No picture holds all of the feature at this pixel, so the one at `index` can't be joined on.
-pub data Refusal { index: Int, at: Point }
+pub data Obstacle { index: Int, at: Point }
 
 // `marks` is true at each pixel of the mosaic that's part of a protected feature.
-pub fn assemble(strip: Strip, marks: Grid<Bool>) -> Mosaic {
+pub fn join_strip(strip: Strip, marks: Grid<Bool>) -> Mosaic {
   require marks.width == strip.width, marks.height == strip.height
   claim if succeeds {
     result.picture.pixels.width == strip.width and result.picture.pixels.height == strip.height
@@ -61,9 +61,9 @@ pub fn assemble(strip: Strip, marks: Grid<Bool>) -> Mosaic {
     every sources: Sources { not is_allowed(strip, marks, sources) }
   }
 
-  // The refusal's pixel is part of a feature that runs out of both sides of that join's overlap.
-  claim if fails refusal {
-    any chain: Chain { blocks(strip, marks, chain.points, refusal) }
+  // The obstacle's pixel is part of a feature that runs out of both sides of that join's overlap.
+  claim if fails obstacle {
+    any chain: Chain { blocks(strip, marks, chain.points, obstacle) }
   }
 
   claim if succeeds { result.joins.size == strip.pictures.size - 1 }
@@ -131,18 +131,18 @@ fn join(
     every other: Sources { not is_allowed(strip, marks, other) }
   }
 
-  claim if fails refusal {
-    any chain: Chain { blocks(strip, marks, chain.points, refusal) }
+  claim if fails obstacle {
+    any chain: Chain { blocks(strip, marks, chain.points, obstacle) }
   }
 
   spec before = sources
   overlap = overlap_with(strip, marks, index, sources)
   margin = strip.start(index) - 1
   seam = minimum_cut(overlap) catch blocked {
-    refusal = Refusal { index, at: Point { x: margin + blocked.at.x, y: blocked.at.y } }
-    proof blocked_cut_blocks_strip(strip, marks, overlap, blocked.at, refusal)
-    proof no_map_is_allowed(strip, marks, refusal)
-    fail refusal
+    obstacle = Obstacle { index, at: Point { x: margin + blocked.at.x, y: blocked.at.y } }
+    proof blocked_cut_blocks_strip(strip, marks, overlap, blocked.at, obstacle)
+    proof no_map_is_allowed(strip, marks, obstacle)
+    fail obstacle
   }
 
   paint(edit sources, seam, margin, strip.end(index), u16(index))

@@ -20,20 +20,20 @@ fn two_pictures() -> Strip {
 }
 
 test "the seam runs where the pictures agree" {
-  mosaic = assemble(two_pictures(), drawn_marks("......"))
+  mosaic = join_strip(two_pictures(), drawn_marks("......"))
   expect mosaic.sources.flat() == [0, 0, 0, 1, 1, 1]
   expect mosaic.picture.pixels.flat().map(pixel => pixel.red) == [1, 1, 1, 1, 4, 7]
   expect mosaic.joins == [Join { old_cost: 0, is_old_legal: true, new_cost: 0 }]
 }
 
 test "the seam pays more to miss a feature that the old one splits" {
-  mosaic = assemble(two_pictures(), drawn_marks("..##.."))
+  mosaic = join_strip(two_pictures(), drawn_marks("..##.."))
   expect mosaic.sources.flat() == [0, 0, 0, 0, 1, 1]
   expect mosaic.joins == [Join { old_cost: 0, is_old_legal: false, new_cost: 3 }]
 }
 
 test "a feature that's too wide for either picture is refused" {
-  expect assemble(two_pictures(), drawn_marks("######")) fails Refusal {
+  expect join_strip(two_pictures(), drawn_marks("######")) fails Obstacle {
     index: 1,
     at: Point { x: 5, y: 0 },
   }
@@ -41,14 +41,14 @@ test "a feature that's too wide for either picture is refused" {
 
 test "a feature that crosses two overlaps comes from the picture between them" {
   strip = Strip.new([drawn_picture(0, "111"), drawn_picture(1, "11111"), drawn_picture(4, "111")])
-  expect assemble(strip, drawn_marks(".#####.")).sources.flat() == [0, 1, 1, 1, 1, 1, 2]
+  expect join_strip(strip, drawn_marks(".#####.")).sources.flat() == [0, 1, 1, 1, 1, 1, 2]
 }
 
 // The first seam gives the second picture only its last column. Against the second picture itself,
 // the third would score 7, 2 and 4, and both seams would cost 6.
 test "where three pictures overlap, the third is scored against the mosaic so far" {
   strip = Strip.new([drawn_picture(0, "1111"), drawn_picture(1, "9914"), drawn_picture(2, "2385")])
-  mosaic = assemble(strip, drawn_marks("......"))
+  mosaic = join_strip(strip, drawn_marks("......"))
   expect mosaic.sources.flat() == [0, 0, 2, 2, 2, 2]
   expect mosaic.joins[1] == Join { old_cost: 2, is_old_legal: true, new_cost: 2 }
 }
@@ -79,9 +79,9 @@ test "any strip is joined by the rules, unless some feature fits no picture" (se
   strip = random_strip(edit rng)
   marks = random_marks(edit rng, strip.width, strip.height, each(0, 15, 35))
 
-  mosaic = assemble(strip, marks) catch refusal {
+  mosaic = join_strip(strip, marks) catch obstacle {
     expect listed_features(marks)
-      .any(feature => feature.has(refusal.at) and not fits_a_picture(strip, feature))
+      .any(feature => feature.has(obstacle.at) and not fits_a_picture(strip, feature))
     return
   }
 
@@ -110,7 +110,7 @@ fn mismatch(strip: Strip, x: Int, y: Int) -> Int {
 test "the reported cost is that of the seam on the map" (seed: u32) {
   var rng = random.new(seed)
   strip = Strip.new(random_strip(edit rng).pictures[..2])
-  mosaic = assemble(strip, Grid.filled_by(strip.width, strip.height, (x, y) => x == 3 and y > 1))
+  mosaic = join_strip(strip, Grid.filled_by(strip.width, strip.height, (x, y) => x == 3 and y > 1))
   var total = 0
   for y in 0..strip.height {
     for x in 0..strip.width {
@@ -143,7 +143,7 @@ fn mosaic_so_far(strip: Strip, marks: Grid<Bool>, count: Int) -> Mosaic {
   }
 
   near_marks = Grid.filled_by(strip.end(count - 1), strip.height, (x, y) => marks.at(x, y))
-  assemble(Strip.new(pictures), near_marks)
+  join_strip(Strip.new(pictures), near_marks)
 }
 
 // Adds up the mismatch on both sides of each edge between a pixel that's taken and one that isn't.
@@ -190,7 +190,7 @@ test "every join reports its two seams, at any depth and in gray or color" (seed
   var rng = random.new(seed)
   strip = random_strip(edit rng, Format { kind: each(Kind.all), max_sample: each(255, 65_535) })
   marks = random_marks(edit rng, strip.width, strip.height, 12)
-  mosaic = assemble(strip, marks) catch _ { return }
+  mosaic = join_strip(strip, marks) catch _ { return }
   expect mosaic.joins
     == List.filled_by(strip.pictures.size - 1, at => expected_join(strip, marks, at + 1))
 }

@@ -1,4 +1,4 @@
-// The terms in which `assemble` claims the rules of NOTES.md, and some facts about them.
+// The terms in which `join_strip` claims the rules of NOTES.md, and some facts about them.
 part of mosaic
 
 // Whether a pixel of the mosaic is just what the map's picture shows at that place on the wall.
@@ -33,15 +33,15 @@ pub spec fn covers(strip: Strip, index: Int, x: Int) -> Bool {
 }
 
 // Whether a chain of marked pixels starts to the left of the picture that's being joined on, and
-// ends at the refusal's pixel, to the right of the picture before.
-pub spec fn blocks(strip: Strip, marks: Grid<Bool>, points: [Point], refusal: Refusal) -> Bool {
-  1 <= refusal.index < strip.pictures.size
+// ends at the obstacle's pixel, to the right of the picture before.
+pub spec fn blocks(strip: Strip, marks: Grid<Bool>, points: [Point], obstacle: Obstacle) -> Bool {
+  1 <= obstacle.index < strip.pictures.size
     and points.size > 0
-    and points[points.size - 1] == refusal.at
+    and points[points.size - 1] == obstacle.at
     and is_unbroken(points)
     and every point in points { marks.has(point.x, point.y) and marks.at(point.x, point.y) }
-    and points[0].x < strip.start(refusal.index)
-    and refusal.at.x >= strip.end(refusal.index - 1)
+    and points[0].x < strip.start(obstacle.index)
+    and obstacle.at.x >= strip.end(obstacle.index - 1)
 }
 
 // Whether a map takes each pixel from a picture that has it, and keeps the features whole.
@@ -170,20 +170,22 @@ pub proof fn a_feature_has_one_source(marks: Grid<Bool>, sources: Sources, chain
   }
 }
 
-// No picture holds all of the feature that a refusal names.
+// No picture holds all of the feature that an obstacle names.
 pub proof fn no_picture_holds(
   strip: Strip,
   marks: Grid<Bool>,
   points: [Point],
-  refusal: Refusal,
+  obstacle: Obstacle,
   index: Int,
 ) {
-  require blocks(strip, marks, points, refusal)
-  claim not (covers(strip, index, points[0].x) and covers(strip, index, refusal.at.x))
+  require blocks(strip, marks, points, obstacle)
+  claim not (covers(strip, index, points[0].x) and covers(strip, index, obstacle.at.x))
 
   // The earlier pictures stop short of its end.
-  if 0 <= index < refusal.index { pictures_advance(strip, index, refusal.index - 1) }
+  if 0 <= index < obstacle.index { pictures_advance(strip, index, obstacle.index - 1) }
 
   // The others begin after its start.
-  if refusal.index <= index < strip.pictures.size { pictures_advance(strip, refusal.index, index) }
+  if obstacle.index <= index < strip.pictures.size {
+    pictures_advance(strip, obstacle.index, index)
+  }
 }

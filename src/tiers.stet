@@ -31,9 +31,20 @@ pub data Joined {
   stages: ProofOnly<List<Stage>>,
 }
 
-// No picture holds the feature at this pixel. If there's one tier, `index` is the picture that
-// can't be joined on.
-pub data Refusal { at: Point, index: Int? }
+// No picture holds the feature at this pixel, so these parts can't be joined.
+pub data Refusal { at: Point, parts: Parts }
+
+// Two pictures of a lone tier, of which `first` is numbered from 1, or a wall's tiers.
+pub type Parts = pictures(first: Int) | tiers
+
+pub Parts is Shown {
+  fn text(self) -> Text {
+    match self {
+      :pictures(first) => "pictures {first} and {first + 1}"
+      :tiers => "the tiers"
+    }
+  }
+}
 
 // One tier's pictures, joined. The map has the tier's rows and the mosaic's columns, and counts
 // pictures across the whole wall.
@@ -57,11 +68,11 @@ pub fn assemble(wall: Wall, marks: Grid<Bool>) -> Joined {
     are_old_seams(result.stages) and every work in result.strips { are_old_seams(work.stages) }
   }
 
-  if wall.tiers.size == 1 { assemble_strip(wall, marks) } else { assemble_tiers(wall, marks) }
+  if wall.tiers.size == 1 { assemble_lone_tier(wall, marks) } else { assemble_tiers(wall, marks) }
 }
 
 // A lone tier has to hold every feature, so there's no need to tell them apart.
-fn assemble_strip(wall: Wall, marks: Grid<Bool>) -> Joined {
+fn assemble_lone_tier(wall: Wall, marks: Grid<Bool>) -> Joined {
   require wall.tiers.size == 1
   require marks.width == wall.width, marks.height == wall.height
   claim if succeeds {
@@ -79,9 +90,11 @@ fn assemble_strip(wall: Wall, marks: Grid<Bool>) -> Joined {
     are_old_seams(result.stages) and every work in result.strips { are_old_seams(work.stages) }
   }
 
-  made = mosaic.assemble(wall.tiers[0].strip, marks) catch refusal {
-    proof blocked_is_unheld(wall, marks, refusal)
-    fail Refusal { at: refusal.at, index: refusal.index }
+  made = mosaic.join_strip(wall.tiers[0].strip, marks) catch obstacle {
+    proof blocked_is_unheld(wall, marks, obstacle)
+
+    // Its index counts from 0, so that's the number of the picture before it.
+    fail Refusal { at: obstacle.at, parts: :pictures(obstacle.index) }
   }
 
   proof lone_tier_holds(wall, marks, made.sources)
@@ -124,7 +137,7 @@ fn assemble_tiers(wall: Wall, marks: Grid<Bool>) -> Joined {
   proof found_is_exact(wall, marks, found)
   for feature in found.all {
     if not any_holds(wall, wall.tiers.size, feature) {
-      fail Refusal { at: feature.top, index: none }
+      fail Refusal { at: feature.top, parts: :tiers }
     }
   }
 
@@ -205,7 +218,7 @@ fn join_pictures(wall: Wall, marks: ProofOnly<Grid<Bool>>, found: Features, tier
     found.at(x - dropped, start + y) is some(feature) and holds(wall, tier, feature)
   })
 
-  made = mosaic.assemble(strip, held) catch _ {
+  made = mosaic.join_strip(strip, held) catch _ {
     panic("a tier couldn't keep a feature that it holds")
   }
 

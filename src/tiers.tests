@@ -133,7 +133,7 @@ fn map_so_far(wall: Wall, marks: Grid<Bool>, count: Int) -> Sources {
 fn tier_alone(wall: Wall, marks: Grid<Bool>, tier: Int) -> mosaic.Mosaic {
   strip = wall.tiers[tier].strip
   held = listed_features(marks).filter(feature => tier_holds(wall, tier, feature))
-  mosaic.assemble(
+  mosaic.join_strip(
     strip,
     marks_of(held, strip.width, strip.height, strip.left - wall.left, strip.top - wall.top),
   )

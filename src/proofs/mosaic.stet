@@ -14,39 +14,39 @@ proof fn blocked_cut_blocks_strip(
   marks: Grid<Bool>,
   overlap: Overlap,
   cell: Point,
-  refusal: Refusal,
+  obstacle: Obstacle,
 ) {
-  require 1 <= refusal.index < strip.pictures.size
+  require 1 <= obstacle.index < strip.pictures.size
   require marks.width == strip.width, marks.height == strip.height
-  require overlap.width == strip.end(refusal.index - 1) - strip.start(refusal.index) + 2
+  require overlap.width == strip.end(obstacle.index - 1) - strip.start(obstacle.index) + 2
   require overlap.height == strip.height
   require every y in 0..overlap.height {
     every x in 0..overlap.width {
-      overlap.at(x, y).is_marked == marks.at(strip.start(refusal.index) - 1 + x, y)
+      overlap.at(x, y).is_marked == marks.at(strip.start(obstacle.index) - 1 + x, y)
     }
   }
 
   require is_linked_left(overlap, cell), cell.x == overlap.width - 1
-  require refusal.at.x == strip.end(refusal.index - 1), refusal.at.y == cell.y
-  claim any chain: Chain { blocks(strip, marks, chain.points, refusal) }
+  require obstacle.at.x == strip.end(obstacle.index - 1), obstacle.at.y == cell.y
+  claim any chain: Chain { blocks(strip, marks, chain.points, obstacle) }
 
   prove every cells: Chain {
     if leads_from_left(overlap, cells.points, cell) {
-      any chain: Chain { blocks(strip, marks, chain.points, refusal) }
+      any chain: Chain { blocks(strip, marks, chain.points, obstacle) }
     }
   } by {
     chain_blocks(
       strip,
       marks,
-      Chain { points: shifted(cells.points, strip.start(refusal.index) - 1) },
-      refusal,
+      Chain { points: shifted(cells.points, strip.start(obstacle.index) - 1) },
+      obstacle,
     )
   }
 }
 
-proof fn chain_blocks(strip: Strip, marks: Grid<Bool>, found: Chain, refusal: Refusal) {
-  require blocks(strip, marks, found.points, refusal)
-  claim any chain: Chain { blocks(strip, marks, chain.points, refusal) }
+proof fn chain_blocks(strip: Strip, marks: Grid<Bool>, found: Chain, obstacle: Obstacle) {
+  require blocks(strip, marks, found.points, obstacle)
+  claim any chain: Chain { blocks(strip, marks, chain.points, obstacle) }
 }
 
 // A picture starts and ends no further left than any before it.
@@ -58,16 +58,18 @@ proof fn pictures_advance(strip: Strip, earlier: Int, later: Int) {
   if earlier < later { pictures_advance(strip, earlier, later - 1) }
 }
 
-proof fn no_map_is_allowed(strip: Strip, marks: Grid<Bool>, refusal: Refusal) {
-  require any chain: Chain { blocks(strip, marks, chain.points, refusal) }
+proof fn no_map_is_allowed(strip: Strip, marks: Grid<Bool>, obstacle: Obstacle) {
+  require any chain: Chain { blocks(strip, marks, chain.points, obstacle) }
   claim every sources: Sources { not is_allowed(strip, marks, sources) }
 
   prove every chain: Chain {
     every sources: Sources {
-      if blocks(strip, marks, chain.points, refusal) and is_allowed(strip, marks, sources) { false }
+      if blocks(strip, marks, chain.points, obstacle) and is_allowed(strip, marks, sources) {
+        false
+      }
     }
   } by {
     a_feature_has_one_source(marks, sources, chain.points)
-    no_picture_holds(strip, marks, chain.points, refusal, sources.at(refusal.at.x, refusal.at.y))
+    no_picture_holds(strip, marks, chain.points, obstacle, sources.at(obstacle.at.x, obstacle.at.y))
   }
 }

@@ -359,25 +359,25 @@ proof fn all_are_whole(wall: Wall, marks: Grid<Bool>, found: Features, sources: 
   }
 }
 
-proof fn blocked_is_unheld(wall: Wall, marks: Grid<Bool>, refusal: mosaic.Refusal) {
+proof fn blocked_is_unheld(wall: Wall, marks: Grid<Bool>, obstacle: mosaic.Obstacle) {
   require wall.tiers.size == 1
   require any chain: Chain {
-    mosaic.blocks(wall.tiers[0].strip, marks, chain.points, refusal)
+    mosaic.blocks(wall.tiers[0].strip, marks, chain.points, obstacle)
   }
 
-  claim is_unheld(wall, marks, refusal.at)
+  claim is_unheld(wall, marks, obstacle.at)
 
   strip = wall.tiers[0].strip
   prove every chain: Chain {
     every source in 0..wall.picture_count() {
-      if mosaic.blocks(strip, marks, chain.points, refusal) {
-        not picture_holds(wall, marks, source, refusal.at)
+      if mosaic.blocks(strip, marks, chain.points, obstacle) {
+        not picture_holds(wall, marks, source, obstacle.at)
       }
     }
   } by {
-    links_itself(marks, refusal.at)
-    link_follows(marks, refusal.at, chain.points, chain.points.size - 1, 0)
-    mosaic.no_picture_holds(strip, marks, chain.points, refusal, source)
+    links_itself(marks, obstacle.at)
+    link_follows(marks, obstacle.at, chain.points, chain.points.size - 1, 0)
+    mosaic.no_picture_holds(strip, marks, chain.points, obstacle, source)
   }
 }
 
