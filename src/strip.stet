@@ -100,10 +100,20 @@ pub fn Strip.right(self) -> Int { @left + @width }
 pub fn Strip.bottom(self) -> Int { @top + @height }
 
 // The first column that a picture covers.
-pub fn Strip.start(self, index: Int) -> Int { @pictures[index].x - @left }
+pub fn Strip.start(self, index: Int) -> Int {
+  require 0 <= index < @pictures.size
+  claim never panics
+
+  @pictures[index].x - @left
+}
 
 // The column after the last that a picture covers.
-pub fn Strip.end(self, index: Int) -> Int { @pictures[index].right() - @left }
+pub fn Strip.end(self, index: Int) -> Int {
+  require 0 <= index < @pictures.size
+  claim never panics
+
+  @pictures[index].right() - @left
+}
 
 // What a picture shows at a place in the strip.
 pub fn Strip.pixel(self, index: Int, x: Int, y: Int) -> Pixel {

@@ -1,6 +1,18 @@
 // The terms in which a wall's `assemble` claims the rules of NOTES.md.
 part of tiers
 
+// All that's claimed of a wall's mosaic, however many tiers it has.
+pub spec fn follows_the_rules(wall: Wall, marks: Grid<Bool>, joined: Joined) -> Bool {
+  joined.picture.format == wall.format
+    and is_copied(wall, joined.picture.pixels, joined.sources)
+    and keeps_features_whole(marks, joined.sources, wall.width)
+    and are_no_worse(joined.tier_joins)
+    and every joins in joined.picture_joins { are_no_worse(joins) }
+    and is_accounted_for(wall, marks, joined)
+    and are_old_seams(joined.stages)
+    and every work in joined.strips { are_old_seams(work.stages) }
+}
+
 // What a picture shows at a place in the mosaic, if it reaches there.
 pub spec fn shown(wall: Wall, source: Int, x: Int, y: Int) -> Pixel? {
   index = try wall.tier_of_picture.get(source)

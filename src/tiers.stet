@@ -53,20 +53,8 @@ data Layer { sources: Sources, joins: List<Join>, work: ProofOnly<StripWork> }
 // `marks` is true at each pixel of the mosaic that's part of a protected feature.
 pub fn assemble(wall: Wall, marks: Grid<Bool>) -> Joined {
   require marks.width == wall.width, marks.height == wall.height
-  claim if succeeds {
-    result.picture.format == wall.format and is_copied(wall, result.picture.pixels, result.sources)
-  }
-
-  claim if succeeds { keeps_features_whole(marks, result.sources, wall.width) }
+  claim if succeeds { follows_the_rules(wall, marks, result) }
   claim if fails refusal { is_unheld(wall, marks, refusal.at) }
-  claim if succeeds {
-    are_no_worse(result.tier_joins) and every joins in result.picture_joins { are_no_worse(joins) }
-  }
-
-  claim if succeeds { is_accounted_for(wall, marks, result) }
-  claim if succeeds {
-    are_old_seams(result.stages) and every work in result.strips { are_old_seams(work.stages) }
-  }
 
   if wall.tiers.size == 1 { assemble_lone_tier(wall, marks) } else { assemble_tiers(wall, marks) }
 }
@@ -75,20 +63,8 @@ pub fn assemble(wall: Wall, marks: Grid<Bool>) -> Joined {
 fn assemble_lone_tier(wall: Wall, marks: Grid<Bool>) -> Joined {
   require wall.tiers.size == 1
   require marks.width == wall.width, marks.height == wall.height
-  claim if succeeds {
-    result.picture.format == wall.format and is_copied(wall, result.picture.pixels, result.sources)
-  }
-
-  claim if succeeds { keeps_features_whole(marks, result.sources, wall.width) }
+  claim if succeeds { follows_the_rules(wall, marks, result) }
   claim if fails refusal { is_unheld(wall, marks, refusal.at) }
-  claim if succeeds {
-    are_no_worse(result.tier_joins) and every joins in result.picture_joins { are_no_worse(joins) }
-  }
-
-  claim if succeeds { is_accounted_for(wall, marks, result) }
-  claim if succeeds {
-    are_old_seams(result.stages) and every work in result.strips { are_old_seams(work.stages) }
-  }
 
   made = mosaic.join_strip(wall.tiers[0].strip, marks) catch obstacle {
     proof blocked_is_unheld(wall, marks, obstacle)
@@ -118,20 +94,8 @@ fn assemble_lone_tier(wall: Wall, marks: Grid<Bool>) -> Joined {
 
 fn assemble_tiers(wall: Wall, marks: Grid<Bool>) -> Joined {
   require marks.width == wall.width, marks.height == wall.height
-  claim if succeeds {
-    result.picture.format == wall.format and is_copied(wall, result.picture.pixels, result.sources)
-  }
-
-  claim if succeeds { keeps_features_whole(marks, result.sources, wall.width) }
+  claim if succeeds { follows_the_rules(wall, marks, result) }
   claim if fails refusal { is_unheld(wall, marks, refusal.at) }
-  claim if succeeds {
-    are_no_worse(result.tier_joins) and every joins in result.picture_joins { are_no_worse(joins) }
-  }
-
-  claim if succeeds { is_accounted_for(wall, marks, result) }
-  claim if succeeds {
-    are_old_seams(result.stages) and every work in result.strips { are_old_seams(work.stages) }
-  }
 
   found = features.find(marks)
   proof found_is_exact(wall, marks, found)

@@ -207,7 +207,12 @@ pub fn Wall.end(self, tier: Int) -> Int {
 }
 
 // How many of a tier's columns are to the left of the mosaic.
-pub fn Wall.dropped(self, tier: Int) -> Int { @left - @tiers[tier].strip.left }
+pub fn Wall.dropped(self, tier: Int) -> Int {
+  require 0 <= tier < @tiers.size
+  claim never panics
+
+  @left - @tiers[tier].strip.left
+}
 
 // What a picture shows at a place in the mosaic.
 pub fn Wall.pixel(self, source: Int, x: Int, y: Int) -> Pixel {
