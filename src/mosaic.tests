@@ -2,7 +2,7 @@ import random
 import ./drawings { drawn_marks }
 import ./legacy { Legacy }
 import ./picture { Format, Kind, Pixel }
-import ./samples { listed_features, random_marks, random_pixel }
+import ./samples { border_cost, listed_features, random_marks, random_pixel }
 import ./strip { Placed }
 
 const gray = Format { kind: :gray, max_sample: 255 }
@@ -101,29 +101,17 @@ test "any strip is joined by the rules, unless some feature fits no picture" (se
   expect mosaic.joins.all(done => not done.is_old_legal or done.new_cost <= done.old_cost)
 }
 
-// What a picture's brightness differs by from the one before, at the nearest place that both cover.
-fn mismatch(strip: Strip, x: Int, y: Int) -> Int {
-  column = x.clamp(strip.start(1), strip.end(0) - 1)
-  (Int(strip.pixel(0, column, y).red) - strip.pixel(1, column, y).red).abs()
-}
-
 test "the reported cost is that of the seam on the map" (seed: u32) {
   var rng = random.new(seed)
   strip = Strip.new(random_strip(edit rng).pictures[..2])
   mosaic = join_strip(strip, Grid.filled_by(strip.width, strip.height, (x, y) => x == 3 and y > 1))
-  var total = 0
-  for y in 0..strip.height {
-    for x in 0..strip.width {
-      for (next_x, next_y) in [(x + 1, y), (x, y + 1)] {
-        if mosaic.sources.has(next_x, next_y)
-            and mosaic.sources.at(next_x, next_y) != mosaic.sources.at(x, y) {
-          total += mismatch(strip, x, y) + mismatch(strip, next_x, next_y)
-        }
-      }
-    }
-  }
+  start = strip.start(1)
+  scores = Grid.filled_by(strip.end(0) - start, strip.height, (x, y) => {
+    u16((Int(strip.pixel(0, start + x, y).red) - strip.pixel(1, start + x, y).red).abs())
+  })
 
-  expect mosaic.joins[0].new_cost == total
+  takes = Grid.filled_by(strip.width, strip.height, (x, y) => mosaic.sources.at(x, y) == 1)
+  expect mosaic.joins[0].new_cost == border_cost(takes, scores, Point { x: start, y: 0 })
 }
 
 // The mosaic of a strip's first pictures, in the rows that the whole strip shares.
@@ -146,24 +134,6 @@ fn mosaic_so_far(strip: Strip, marks: Grid<Bool>, count: Int) -> Mosaic {
   join_strip(Strip.new(pictures), near_marks)
 }
 
-// Adds up the mismatch on both sides of each edge between a pixel that's taken and one that isn't.
-// `scores` begins at column `start`, and a pixel outside it has the nearest score.
-fn border_cost(is_taken: Grid<Bool>, scores: Grid<u16>, start: Int) -> Int {
-  var total = 0
-  for y in 0..is_taken.height {
-    for x in 0..is_taken.width {
-      for (next_x, next_y) in [(x + 1, y), (x, y + 1)] {
-        if is_taken.has(next_x, next_y) and is_taken.at(next_x, next_y) != is_taken.at(x, y) {
-          total += scores.at((x - start).clamp(0, scores.width - 1), y)
-          total += scores.at((next_x - start).clamp(0, scores.width - 1), next_y)
-        }
-      }
-    }
-  }
-
-  total
-}
-
 // What a join should report, worked out from the mosaics before and after it, and the C module.
 fn expected_join(strip: Strip, marks: Grid<Bool>, index: Int) -> Join {
   before = mosaic_so_far(strip, marks, index).picture.pixels
@@ -174,15 +144,16 @@ fn expected_join(strip: Strip, marks: Grid<Bool>, index: Int) -> Join {
     u16((Int(left.brightness()) - right.brightness()).abs())
   })
 
+  corner = Point { x: start, y: 0 }
   splits = Legacy.trace_seam(scores.flat(), scores.width, scores.height).splits
   old_takes = Grid.filled_by(strip.width, strip.height, (x, y) => x >= start + splits[y])
   new_takes = Grid.filled_by(after.width, after.height, (x, y) => after.at(x, y) == index)
   Join {
-    old_cost: border_cost(old_takes, scores, start),
+    old_cost: border_cost(old_takes, scores, corner),
     is_old_legal: listed_features(marks).all(feature => {
       Set.of(feature.map(point => old_takes.at(point.x, point.y))).size == 1
     }),
-    new_cost: border_cost(new_takes, scores, start),
+    new_cost: border_cost(new_takes, scores, corner),
   }
 }
 

@@ -44,6 +44,28 @@ pub fn listed_features(marks: Grid<Bool>) -> List<List<Point>> {
   groups
 }
 
+// Adds up the mismatch on both sides of each edge between a pixel that's taken and one that isn't.
+// `scores` has its top left pixel at `corner`, and a pixel outside it has the nearest score.
+pub fn border_cost(is_taken: Grid<Bool>, scores: Grid<u16>, corner: Point) -> Int {
+  var total = 0
+  for y in 0..is_taken.height {
+    for x in 0..is_taken.width {
+      for (next_x, next_y) in [(x + 1, y), (x, y + 1)] {
+        if is_taken.has(next_x, next_y) and is_taken.at(next_x, next_y) != is_taken.at(x, y) {
+          total += nearest_score(scores, x - corner.x, y - corner.y)
+          total += nearest_score(scores, next_x - corner.x, next_y - corner.y)
+        }
+      }
+    }
+  }
+
+  total
+}
+
+fn nearest_score(scores: Grid<u16>, x: Int, y: Int) -> u16 {
+  scores.at(x.clamp(0, scores.width - 1), y.clamp(0, scores.height - 1))
+}
+
 pub fn random_overlap(seed: u32, width: Size, height: Size, percent_marked: Int) -> Overlap {
   var rng = random.new(seed)
   top_score = [2, 10, 65_536][seed % 3]  // With few scores, many seams tie.

@@ -1,7 +1,7 @@
 import random
 import ./legacy { Legacy }
 import ./picture { Format, Kind }
-import ./samples { listed_features, random_marks, random_pixel }
+import ./samples { border_cost, listed_features, random_marks, random_pixel }
 import ./strip { Placed }
 
 // Two to four tiers of one to three pictures, which aren't level. Three tiers often overlap.
@@ -139,24 +139,6 @@ fn tier_alone(wall: Wall, marks: Grid<Bool>, tier: Int) -> mosaic.Mosaic {
   )
 }
 
-// Adds up the mismatch on both sides of each edge between a pixel that's taken and one that isn't.
-// `scores` begins at row `start`, and a pixel outside it has the nearest score.
-fn border_cost(is_taken: Grid<Bool>, scores: Grid<u16>, start: Int) -> Int {
-  var total = 0
-  for y in 0..is_taken.height {
-    for x in 0..is_taken.width {
-      for (next_x, next_y) in [(x + 1, y), (x, y + 1)] {
-        if is_taken.has(next_x, next_y) and is_taken.at(next_x, next_y) != is_taken.at(x, y) {
-          total += scores.at(x, (y - start).clamp(0, scores.height - 1))
-          total += scores.at(next_x, (next_y - start).clamp(0, scores.height - 1))
-        }
-      }
-    }
-  }
-
-  total
-}
-
 // Tries every seam between a tier and the mosaic so far, and judges each by the map that it leaves.
 fn check_tier_join(wall: Wall, marks: Grid<Bool>, tier: Int, done: Join) {
   (before, after) = (map_so_far(wall, marks, tier), map_so_far(wall, marks, tier + 1))
@@ -173,6 +155,7 @@ fn check_tier_join(wall: Wall, marks: Grid<Bool>, tier: Int, done: Join) {
     u16((Int(upper.brightness()) - lower.brightness()).abs())
   })
 
+  corner = Point { x: 0, y: start }
   held = held_features(wall, marks, tier + 1)
   legal_costs = List
     .filled_by(1 << (scores.width * scores.height), choice => choice)
@@ -182,7 +165,7 @@ fn check_tier_join(wall: Wall, marks: Grid<Bool>, tier: Int, done: Join) {
       })
 
       if are_whole(held, mixed(before, below, takes)) {
-        border_cost(takes, scores, start)
+        border_cost(takes, scores, corner)
       } else {
         none
       }
@@ -190,15 +173,15 @@ fn check_tier_join(wall: Wall, marks: Grid<Bool>, tier: Int, done: Join) {
 
   new_takes = Grid.filled_by(wall.width, bottom, (x, y) => after.at(x, y) >= first)
   expect after.flat()[..wall.width * bottom] == mixed(before, below, new_takes).flat()
-  expect are_whole(held, after) and border_cost(new_takes, scores, start) == legal_costs.min()
+  expect are_whole(held, after) and border_cost(new_takes, scores, corner) == legal_costs.min()
 
   turned = Grid.filled_by(scores.height, scores.width, (row, x) => scores.at(x, row))
   splits = Legacy.trace_seam(turned.flat(), turned.width, turned.height).splits
   old_takes = Grid.filled_by(wall.width, bottom, (x, y) => y >= start + splits[x])
   expect done == Join {
-    old_cost: border_cost(old_takes, scores, start),
+    old_cost: border_cost(old_takes, scores, corner),
     is_old_legal: are_whole(held, mixed(before, below, old_takes)),
-    new_cost: border_cost(new_takes, scores, start),
+    new_cost: border_cost(new_takes, scores, corner),
   }
 }
 
