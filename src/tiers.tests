@@ -1,8 +1,8 @@
 import random
-import ./legacy { Legacy }
 import ./picture { Format, Kind }
-import ./samples { border_cost, listed_features, random_marks, random_pixel }
+import ./samples { listed_features, random_marks, random_pixel }
 import ./strip { Placed }
+import ./tier_model { Maps, are_whole, check_tier_join, held_features, shown_by, tier_holds }
 
 // Two to four tiers of one to three pictures, which aren't level. Three tiers often overlap.
 fn random_wall(edit rng: random.Rng, format: Format, width: Int, depth: Int) -> Wall {
@@ -47,23 +47,6 @@ fn random_strokes(edit rng: random.Rng, wall: Wall) -> Grid<Bool> {
   marks
 }
 
-// The rest of this is a slow model, made from the ticket's words.
-
-fn tier_holds(wall: Wall, tier: Int, feature: [Point]) -> Bool {
-  pictures = wall.tiers[tier].strip.pictures
-  pictures.any(holder => feature.all(point => {
-    holder.x <= wall.left + point.x < holder.right()
-      and pictures.all(placed => placed.y <= wall.top + point.y < placed.bottom())
-  }))
-}
-
-// The features that are held in the first `count` tiers.
-fn held_features(wall: Wall, marks: Grid<Bool>, count: Int) -> List<List<Point>> {
-  listed_features(marks).filter(feature => {
-    List.filled_by(count, tier => tier).any(tier => tier_holds(wall, tier, feature))
-  })
-}
-
 fn marks_of(
   listed: [List<Point>],
   width: Size,
@@ -74,15 +57,6 @@ fn marks_of(
   Grid.filled_by(width, height, (x, y) => {
     listed.any(feature => feature.has(Point { x: x + dx, y: y + dy }))
   })
-}
-
-fn are_whole(listed: [List<Point>], sources: Sources) -> Bool {
-  listed.all(feature => Set.of(feature.map(point => sources.at(point.x, point.y))).size == 1)
-}
-
-fn shown_by(wall: Wall, source: Int, x: Int, y: Int) -> picture.Pixel {
-  placed = wall.tiers.flat_map(tier => tier.strip.pictures)[source]
-  placed.picture.pixels.at(wall.left + x - placed.x, wall.top + y - placed.y)
 }
 
 test "any wall is joined by the rules, unless no picture holds some feature" (seed: u32) {
@@ -109,7 +83,7 @@ test "any wall is joined by the rules, unless no picture holds some feature" (se
   }
 }
 
-// The map of the first `count` tiers, each cut down to the mosaic's columns after it's joined.
+// The program's own map after `count` tiers, which `assemble` doesn't keep, for the model to judge.
 fn map_so_far(wall: Wall, marks: Grid<Bool>, count: Int) -> Sources {
   found = features.find(marks)
   top = join_pictures(wall, proof_only(marks), found, 0).sources
@@ -129,7 +103,7 @@ fn map_so_far(wall: Wall, marks: Grid<Bool>, count: Int) -> Sources {
   sources
 }
 
-// A tier by itself, as a strip with the marks of the features that it holds.
+// The program's join of a tier by itself, as a strip with the marks of the features that it holds.
 fn tier_alone(wall: Wall, marks: Grid<Bool>, tier: Int) -> mosaic.Mosaic {
   strip = wall.tiers[tier].strip
   held = listed_features(marks).filter(feature => tier_holds(wall, tier, feature))
@@ -137,58 +111,6 @@ fn tier_alone(wall: Wall, marks: Grid<Bool>, tier: Int) -> mosaic.Mosaic {
     strip,
     marks_of(held, strip.width, strip.height, strip.left - wall.left, strip.top - wall.top),
   )
-}
-
-// Tries every seam between a tier and the mosaic so far, and judges each by the map that it leaves.
-fn check_tier_join(wall: Wall, marks: Grid<Bool>, tier: Int, done: Join) {
-  (before, after) = (map_so_far(wall, marks, tier), map_so_far(wall, marks, tier + 1))
-  alone = tier_alone(wall, marks, tier).sources
-  (start, end, bottom) = (wall.start(tier), wall.end(tier - 1), wall.end(tier))
-  first = wall.tiers[..tier].sum(above => above.strip.pictures.size)
-  below = Grid.filled_by(wall.width, bottom, (x, y) => {
-    if y < start { 0 } else { u16(first + alone.at(x + wall.dropped(tier), y - start)) }
-  })
-
-  scores = Grid.filled_by(wall.width, end - start, (x, row) => {
-    y = start + row
-    (upper, lower) = (shown_by(wall, before.at(x, y), x, y), shown_by(wall, below.at(x, y), x, y))
-    u16((Int(upper.brightness()) - lower.brightness()).abs())
-  })
-
-  corner = Point { x: 0, y: start }
-  held = held_features(wall, marks, tier + 1)
-  legal_costs = List
-    .filled_by(1 << (scores.width * scores.height), choice => choice)
-    .filter_map(choice => {
-      takes = Grid.filled_by(wall.width, bottom, (x, y) => {
-        y >= end or (y >= start and (choice >> ((y - start) * wall.width + x)) % 2 == 1)
-      })
-
-      if are_whole(held, mixed(before, below, takes)) {
-        border_cost(takes, scores, corner)
-      } else {
-        none
-      }
-    })
-
-  new_takes = Grid.filled_by(wall.width, bottom, (x, y) => after.at(x, y) >= first)
-  expect after.flat()[..wall.width * bottom] == mixed(before, below, new_takes).flat()
-  expect are_whole(held, after) and border_cost(new_takes, scores, corner) == legal_costs.min()
-
-  turned = Grid.filled_by(scores.height, scores.width, (row, x) => scores.at(x, row))
-  splits = Legacy.trace_seam(turned.flat(), turned.width, turned.height).splits
-  old_takes = Grid.filled_by(wall.width, bottom, (x, y) => y >= start + splits[x])
-  expect done == Join {
-    old_cost: border_cost(old_takes, scores, corner),
-    is_old_legal: are_whole(held, mixed(before, below, old_takes)),
-    new_cost: border_cost(new_takes, scores, corner),
-  }
-}
-
-fn mixed(above: Sources, below: Sources, takes: Grid<Bool>) -> Sources {
-  Grid.filled_by(takes.width, takes.height, (x, y) => {
-    if takes.at(x, y) { below.at(x, y) } else { above.at(x, y) }
-  })
 }
 
 test "each seam between tiers is the cheapest that leaves the held features whole" {
@@ -204,7 +126,14 @@ test "each seam between tiers is the cheapest that leaves the held features whol
   for index, done in joined.tier_joins {
     // A larger overlap has too many seams to try.
     if wall.width * (wall.end(index) - wall.start(index + 1)) <= 12 {
-      check_tier_join(wall, marks, index + 1, done)
+      tier = index + 1
+      maps = Maps {
+        before: map_so_far(wall, marks, tier),
+        after: map_so_far(wall, marks, tier + 1),
+        alone: tier_alone(wall, marks, tier).sources,
+      }
+
+      check_tier_join(wall, marks, tier, maps, done)
     }
   }
 }
