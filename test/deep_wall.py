@@ -11,6 +11,8 @@ import re
 import subprocess
 import sys
 
+from picture_files import check_every_pixel, save
+
 SCALE = int(sys.argv[1]) if len(sys.argv) > 1 else 4
 
 
@@ -28,18 +30,6 @@ BLOCKS = [(range(*scaled(*rows)), range(*scaled(*columns)), holders) for rows, c
     ((420, 422), (595, 735), {11}),
     ((480, 482), (805, 945), {7}),
 ]]
-
-
-def save(name, header, samples):
-    with open(name, "wb") as file:
-        file.write(header.encode())
-        file.write(samples)
-
-
-def load(name, header):
-    with open(name, "rb") as file:
-        assert file.read(len(header)) == header.encode(), name
-        return file.read()
 
 
 def span(y, columns):
@@ -68,23 +58,8 @@ assert lines[-1].endswith("(splits a feature)")
 for new, old in re.findall(r"new seam (\d+), old seam (\d+) \(legal\)", printed):
     assert int(new) <= int(old)
 
-mosaic = load("out/mosaic.ppm", f"P6\n{MOSAIC_WIDTH} {MOSAIC_HEIGHT}\n255\n")
-sources = load("out/sources.pgm", f"P5\n{MOSAIC_WIDTH} {MOSAIC_HEIGHT}\n12\n")
-assert len(sources) == MOSAIC_WIDTH * MOSAIC_HEIGHT and len(mosaic) == 3 * len(sources)
-assert set(sources) == set(range(1, 13))
-runs = re.compile(b"|".join(re.escape(bytes([number])) + b"+" for number in range(1, 13)))
-for y in range(MOSAIC_HEIGHT):
-    row = sources[y * MOSAIC_WIDTH:(y + 1) * MOSAIC_WIDTH]
-    expected = b""
-    for run in runs.finditer(row):
-        index = row[run.start()] - 1
-        left, top = PLACES[index]
-        start, end = LEFT + run.start() - left, LEFT + run.end() - left
-        assert 0 <= start and end <= WIDTH and 0 <= y - top < HEIGHT, y
-        origin = (y - top) * WIDTH
-        expected += pictures[index][3 * (origin + start):3 * (origin + end)]
-    assert mosaic[3 * y * MOSAIC_WIDTH:3 * (y + 1) * MOSAIC_WIDTH] == expected, y
-
+places = [(x - LEFT, y) for x, y in PLACES]
+sources = check_every_pixel(pictures, (WIDTH, HEIGHT), places, (MOSAIC_WIDTH, MOSAIC_HEIGHT))
 for rows, columns, holders in BLOCKS:
     used = set(b"".join(sources[span(y, columns)] for y in rows))
     assert len(used) == 1 and used <= holders, (rows, used)
