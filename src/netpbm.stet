@@ -76,20 +76,29 @@ fn Reader.raw_samples(edit self, count: Int, format: Format) -> List<u16> {
   if @rest.first() is some(byte) and not byte.is_space() { fail Problem.bad_header }
   end = 1 + if is_wide(format) { 2 * count } else { count }
   bytes = @rest.slice(1, end) else fail Problem.cut_short
-  starts_with_cr_lf = @rest.starts_with("\r\n")
+  check_header_end(blank: @rest[0], first_byte: bytes[0], after_samples: @rest[end..])
   @rest = @rest[end..]
-
-  // Some programs add a line end to the file. But others add to the header, as by ending it with
-  // CR LF. So if the samples begin as more header would, what's left may be the last of them.
-  is_ambiguous = bytes[0].is_space() or bytes[0] == '#'
-  surplus = if is_ambiguous { @rest } else { @rest.trim_start() }
-  if not surplus.is_empty() { fail Problem.extra_data }
-
-  // With nothing left, the LF still isn't taken for a sample, since the last byte may be lost.
-  if starts_with_cr_lf { fail Problem.cut_short }
 
   if not is_wide(format) { return bytes.map(byte => u16(byte)) }
   List.filled_by(count, i => u16(bytes[2 * i]) * 256 + bytes[2 * i + 1])
+}
+
+// Fails unless it's clear that a raw file's header ended with `blank`. Some programs write more
+// there, as by ending it with CR LF, and then every sample would be read from the wrong place.
+fn check_header_end(blank: u8, first_byte: u8, after_samples: [u8]) {
+  could_be_header = first_byte.is_space() or first_byte == '#'
+  if not could_be_header {
+    // The samples start here, so a line end that a program added to the file does no harm.
+    if not after_samples.trim_start().is_empty() { fail Problem.extra_data }
+    return
+  }
+
+  // If the header does go on, then even blanks at the end are the last of the samples.
+  if not after_samples.is_empty() { fail Problem.extra_data }
+
+  // A longer header also leaves nothing over if the file has lost its end. Only CR LF is usual
+  // enough to be refused for that, since real photographs can start with any byte.
+  if blank == '\r' and first_byte == '\n' { fail Problem.cut_short }
 }
 
 // Whether each sample takes two bytes.
